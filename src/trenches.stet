@@ -1,0 +1,26 @@
+// The site's trenches.
+import error
+import json { Json }
+import sql { Row }
+import server/db { Tx }
+import server/http { Created }
+import server/row_ids { Id }
+import server/verbs { Verbs }
+import ./access { Member, Trenches }
+
+pub fn add_routes(edit router: http.Router<Text>) { router.change("POST /trenches", add_trench) }
+
+type Name = Text where 1 <= it.char_count() <= 100 and not it.is_blank()
+
+data NewTrench is Json { name: Name }
+data Trench is Json, Row { id: Id<Trenches>, name: Text }
+
+fn add_trench(member: Member, edit tx: Tx, new: NewTrench) -> Created<Trench> {
+  Created(
+    tx.execute_one<Trench>("""
+      insert into {access.trenches(member)} (name) values ({new.name})
+      on conflict (name) do nothing returning *
+      """)
+      else fail error.conflict("another trench has that name", code: "name_taken")
+  )
+}
