@@ -46,14 +46,16 @@ pub fn sign_in(request: http.SignInRequest, admin_token: keys.Key) -> auth.SignI
 // ## Accounts
 
 pub type Accounts {}
+Accounts is tables.Shared { name = "account" }
 
-Accounts is tables.OfMember {
-  name = "account"
-  member_column = "id"
-}
+// What the team may know of an account.
+pub data Person is Json, Row { id: Int, name: Text, role: Role }
 
-pub fn accounts_to_manage(director: Director) -> sql.Writable<Accounts, sql.Everyone> {
-  Accounts.whole().for_staff(director)
+pub fn people(_: Member) -> sql.Rows<Person> { "select id, name, role from {Accounts.rows()}" }
+
+// The director's own is left out, so that changing ADMIN_TOKEN ends all access as the director.
+pub fn accounts_to_manage(_: Director) -> sql.Writable<Accounts, sql.Everyone> {
+  Accounts.rows().where("id <> {director_id}")
 }
 
 // ## The register

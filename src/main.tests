@@ -43,6 +43,23 @@ test "only the director hands out tokens, and a new token ends the last one" {
   })
 }
 
+test "someone whose token is revoked is shut out, and stays on the list of the team" {
+  with_server(() => {
+    (ann, sue) = (join("ann"), join("sue", :supervisor))
+    expect sue.delete("/accounts/2/token").status() == 403
+    expect director().delete("/accounts/2/token").status() == 204
+    expect ann.get("/accounts").status() == 401
+    expect sue.get("/accounts").json_at("items.1") == `{"id":2,"name":"ann","role":"digger"}`
+  })
+}
+
+test "ADMIN_TOKEN is the only way to be the director" {
+  with_server(() => {
+    expect director().post("/accounts", `{"name":"eve","role":"director"}`).status() == 400
+    expect director().post("/accounts/1/token", "").status() == 404
+  })
+}
+
 // ## Trenches
 
 fn add_trench(client: TestClient, name: Str) -> Reply {
@@ -56,5 +73,16 @@ test "a trench needs a name of its own" {
     expect add_trench(ann, "North").text_at("name") == "North"
     expect add_trench(ann, "North").text_at("code") == "name_taken"
     expect add_trench(ann, " ").status() == 400
+  })
+}
+
+test "trenches are listed a page at a time" {
+  with_server(() => {
+    ann = join("ann")
+    for name in ["North", "South"] { _ = add_trench(ann, name) }
+    first = ann.get("/trenches?limit=1")
+    expect first.json_at("items") == `[{"id":1,"name":"North"}]`
+    expect ann.get("/trenches?after={first.text_at("next")}").json_at("items")
+      == `[{"id":2,"name":"South"}]`
   })
 }

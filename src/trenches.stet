@@ -2,18 +2,24 @@
 import error
 import json { Json }
 import sql { Row }
-import server/db { Tx }
+import server/db { Page, Tx }
 import server/http { Created }
 import server/row_ids { Id }
 import server/verbs { Verbs }
 import ./access { Member, Trenches }
+import ./fields { Name, Paging }
 
-pub fn add_routes(edit router: http.Router<Text>) { router.change("POST /trenches", add_trench) }
-
-type Name = Text where 1 <= it.char_count() <= 100 and not it.is_blank()
+pub fn add_routes(edit router: http.Router<Text>) {
+  router.read("GET /trenches", list_trenches)
+  router.change("POST /trenches", add_trench)
+}
 
 data NewTrench is Json { name: Name }
 data Trench is Json, Row { id: Id<Trenches>, name: Text }
+
+fn list_trenches(member: Member, paging: Paging) -> Page<Trench> {
+  db.page<Trench>(access.trenches(member), "id", paging.page())
+}
 
 fn add_trench(member: Member, edit tx: Tx, new: NewTrench) -> Created<Trench> {
   Created(
