@@ -43,6 +43,10 @@ pub fn sign_in(request: http.SignInRequest, admin_token: keys.Key) -> auth.SignI
   })
 }
 
+pub fn account_id(member: Member) -> Int {
+  member.id.to_int() else panic("sign_in only returns an account's number")
+}
+
 // ## Accounts
 
 pub type Accounts {}
@@ -70,3 +74,17 @@ pub Trenches is row_ids.Table {
 }
 
 pub fn trenches(_: Member) -> sql.Writable<Trenches, sql.Everyone> { Trenches.rows() }
+
+pub type Contexts {}
+
+Contexts is tables.Shared {
+  name = "context"
+  fixed = ["number", "trench", "recorded_by"]
+}
+
+pub Contexts is row_ids.Table {
+  Key = Int
+  fn column() -> row_ids.Column { Contexts.whole().ids_in("number") }
+}
+
+pub fn contexts(_: Member) -> sql.Writable<Contexts, sql.Everyone> { Contexts.rows() }

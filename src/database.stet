@@ -26,5 +26,17 @@ pub Migrations is db.Schema {
       "create_trench",
       "create table trench (id bigserial primary key, name text not null unique)",
     ),
+    db.step(
+      "create_context",
+      """
+        create table context (
+          number bigserial primary key,
+          trench bigint not null references trench,
+          description text not null,
+          recorded_by bigint not null references account,
+          recorded_at timestamptz not null default now());
+        create index context_by_trench on context (trench, number)
+        """,
+    ),
   ]
 }

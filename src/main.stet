@@ -11,12 +11,14 @@ import server/db { Db }
 import server/http
 import ./access { Role }
 import ./accounts
+import ./contexts
 import ./database
 import ./trenches
 
 fn add_routes(edit router: http.Router<Text>) {
   accounts.add_routes(edit router)
   trenches.add_routes(edit router)
+  contexts.add_routes(edit router)
   router.health("/healthz", () => true)
 }
 

@@ -86,3 +86,43 @@ test "trenches are listed a page at a time" {
       == `[{"id":2,"name":"South"}]`
   })
 }
+
+// ## Contexts
+
+fn add_context(client: TestClient, trench: Int, description: Str = "Brown silt") -> Reply {
+  body = json.object().int("trench", trench).text("description", description).finish()
+  client.post("/contexts", body)
+}
+
+// Returns one field of each item on a page.
+fn column(page: Reply, field: Str) -> List<Int> {
+  List.filled_by(page.int_at("items.size"), at => page.int_at("items.{at}.{field}"))
+}
+
+test "contexts are numbered across the site, and say who recorded them" {
+  with_server(() => {
+    (ann, bo) = (join("ann"), join("bo"))
+    for name in ["North", "South"] { _ = add_trench(ann, name) }
+    for trench in [1, 2, 1] {
+      expect add_context(ann, trench, "Clay floor").status() == 201
+    }
+
+    floor = bo.get("/contexts/2")
+    expect floor.int_at("trench") == 2 and floor.text_at("description") == "Clay floor"
+    expect floor.int_at("recorded_by") == 2
+    expect column(bo.get("/contexts"), "number") == [1, 2, 3]
+    expect column(bo.get("/contexts?trench=1"), "number") == [1, 3]
+    expect bo.get("/contexts/4").status() == 404
+  })
+}
+
+test "a context needs a real trench, and a description that can be stored" {
+  with_server(() => {
+    ann = join("ann")
+    expect add_context(ann, 1).text_at("error") == "there's no trench 1"
+    _ = add_trench(ann, "North")
+    expect add_context(ann, 1, "é".repeat(4000)).status() == 201
+    expect add_context(ann, 1, "é".repeat(4001)).status() == 400
+    expect ann.post("/contexts", `{"trench":1,"description":"a\u0000b"}`).status() == 400
+  })
+}

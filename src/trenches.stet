@@ -30,3 +30,9 @@ fn add_trench(member: Member, edit tx: Tx, new: NewTrench) -> Created<Trench> {
       else fail error.conflict("another trench has that name", code: "name_taken")
   )
 }
+
+pub fn must_exist(member: Member, edit tx: Tx, id: Int) {
+  if tx.find<Trench>(access.trenches(member), id) is none {
+    fail error.not_found("there's no trench {id}")
+  }
+}
