@@ -88,3 +88,17 @@ pub Contexts is row_ids.Table {
 }
 
 pub fn contexts(_: Member) -> sql.Writable<Contexts, sql.Everyone> { Contexts.rows() }
+
+pub type Bags {}
+
+Bags is tables.Shared {
+  name = "bag"
+  fixed = ["recorded_by"]
+}
+
+pub Bags is row_ids.Table {
+  Key = Int
+  fn column() -> row_ids.Column { Bags.whole().ids_in("id") }
+}
+
+pub fn bags(_: Member) -> sql.Writable<Bags, sql.Everyone> { Bags.rows() }

@@ -50,4 +50,10 @@ fn add_context(member: Member, edit tx: Tx, new: NewContext) -> Created<Context>
     """)))
 }
 
+pub fn must_exist(member: Member, edit tx: Tx, number: Int) {
+  if tx.one<Int>("select number from {access.contexts(member)} where number = {number}") is none {
+    fail no_such_context(number)
+  }
+}
+
 fn no_such_context(number: Int) -> error.Error { error.not_found("there's no context {number}") }

@@ -38,5 +38,18 @@ pub Migrations is db.Schema {
         create index context_by_trench on context (trench, number)
         """,
     ),
+    db.step(
+      "create_bag",
+      """
+        create table bag (
+          id bigserial primary key,
+          context bigint not null references context,
+          material text not null,
+          description text not null,
+          recorded_by bigint not null references account,
+          recorded_at timestamptz not null default now());
+        create index bag_by_context on bag (context, id)
+        """,
+    ),
   ]
 }

@@ -11,6 +11,7 @@ import server/db { Db }
 import server/http
 import ./access { Role }
 import ./accounts
+import ./bags
 import ./contexts
 import ./database
 import ./trenches
@@ -19,6 +20,7 @@ fn add_routes(edit router: http.Router<Text>) {
   accounts.add_routes(edit router)
   trenches.add_routes(edit router)
   contexts.add_routes(edit router)
+  bags.add_routes(edit router)
   router.health("/healthz", () => true)
 }
 

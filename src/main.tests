@@ -126,3 +126,62 @@ test "a context needs a real trench, and a description that can be stored" {
     expect ann.post("/contexts", `{"trench":1,"description":"a\u0000b"}`).status() == 400
   })
 }
+
+// ## Bags
+
+// Makes two trenches, and the contexts 1 to `count`. The odd ones are in the first trench.
+fn dig(client: TestClient, count: Int) {
+  for name in ["North", "South"] { _ = add_trench(client, name) }
+  for at in 0..count {
+    expect add_context(client, at % 2 + 1).int_at("number") == at + 1
+  }
+}
+
+fn label(context: Int, material: Str) -> Text {
+  json.object().int("context", context).text("material", material).finish()
+}
+
+fn add_bag(client: TestClient, context: Int, material: Str = "pottery") -> Reply {
+  client.post("/bags", label(context, material))
+}
+
+fn bags_in(client: TestClient, context: Int) -> List<Int> {
+  column(client.get("/contexts/{context}/bags"), "id")
+}
+
+test "a bag is listed under its own context alone" {
+  with_server(() => {
+    ann = join("ann")
+    dig(ann, 2)
+    for (context, material) in [(1, "pottery"), (2, "pottery"), (1, "bone")] {
+      expect add_bag(ann, context, material).status() == 201
+    }
+
+    expect bags_in(ann, 1) == [1, 3] and bags_in(ann, 2) == [2]
+    expect column(ann.get("/contexts/1/bags?material=bone"), "id") == [3]
+    expect ann.get("/bags/2").int_at("context") == 2
+    expect ann.get("/bags/4").status() == 404 and ann.get("/contexts/3/bags").status() == 404
+  })
+}
+
+test "a bag needs a real context and a known material" {
+  with_server(() => {
+    ann = join("ann")
+    dig(ann, 1)
+    expect add_bag(ann, 2).text_at("error") == "there's no context 2"
+    expect ann.post("/bags", `{"material":"pottery"}`).status() == 400
+    expect add_bag(ann, 1, "Pot").status() == 400
+    expect ann.get("/contexts/1/bags?material=Pot").status() == 400
+  })
+}
+
+test "a retry doesn't record a bag twice, even if a reply is lost" {
+  with_server(() => {
+    ann = join("ann")
+    dig(ann, 1)
+    careful = ann.with_header("idempotency-key", "k")
+    _ = simulate(only: [:lost_reply], () => add_bag(careful, 1))
+    expect add_bag(careful, 1).status() == 201
+    expect bags_in(ann, 1).size == 1
+  })
+}

@@ -1,0 +1,71 @@
+// Bags of finds. Each holds one material, from one context.
+import error
+import json { Json }
+import sql { Row }
+import server/db { Page, Tx }
+import server/http { Created }
+import server/row
+import server/row_ids { Id }
+import server/verbs { Verbs }
+import ./access { Bags, Member }
+import ./contexts
+import ./fields { Description, Paging }
+
+pub fn add_routes(edit router: http.Router<Text>) {
+  router.change("POST /bags", add_bag)
+  router.read("GET /bags/:id", show_bag)
+  router.query("GET /contexts/:number/bags", list_bags)
+}
+
+// The list is fixed, so that a search for pottery can't miss a bag that's labeled "Pot".
+type Material =
+  | pottery
+  | bone
+  | shell
+  | flint
+  | stone
+  | metal
+  | glass
+  | building_material
+  | organic
+  | other
+
+Material is Json
+Material is Row
+
+data Bag is Json, Row {
+  id: Id<Bags>,
+  context: Int,
+  material: Material,
+  description: Text,
+  recorded_by: Int,
+  recorded_at: Moment,
+}
+
+data Label is Json { context: Int, material: Material, description: Description = "" }
+
+fn add_bag(member: Member, edit tx: Tx, label: Label) -> Created<Bag> {
+  contexts.must_exist(member, edit tx, label.context)
+  Created(row.required(tx.execute_one<Bag>("""
+    insert into {access.bags(member)} (context, material, description, recorded_by)
+    values ({label.context}, {label.material}, {label.description}, {access.account_id(member)})
+    returning *
+    """)))
+}
+
+fn show_bag(member: Member, id: Int) -> Bag { error.found(db.find<Bag>(access.bags(member), id)) }
+
+data Filter is http.Query { material: Material? = none }
+
+fn list_bags(
+  member: Member,
+  edit tx: Tx,
+  number: Int,
+  filter: Filter,
+  paging: Paging,
+) -> Page<Bag> {
+  contexts.must_exist(member, edit tx, number)
+  var rows = access.bags(member).where("context = {number}")
+  if filter.material is some(material) { rows = rows.where("material = {material}") }
+  tx.page<Bag>(rows, "id", paging.page())
+}
