@@ -1,0 +1,29 @@
+fn relations_of(pairs: [(Int, Int)]) -> List<Relation> {
+  pairs.map(((above, below)) => Relation { above, below })
+}
+
+fn relating(pairs: [(Int, Int)], above: Int, below: Int) -> List<Int>? {
+  loop_from_relating(relations_of(pairs), Relation { above, below })
+}
+
+expect relating([], 1, 2) is none
+expect relating([], 1, 1) == [1, 1]
+expect relating([(1, 2)], 2, 1) == [2, 1, 2]
+expect relating([(2, 3), (1, 2)], 3, 1) == [3, 1, 2, 3]
+
+// A shortcut isn't a loop, and nor are two ways down to one context.
+expect relating([(1, 2), (2, 3)], 1, 3) is none
+expect relating([(1, 2), (1, 3), (2, 4)], 3, 4) is none
+
+// The shortest loop is shown, whichever was recorded first.
+expect relating([(1, 2), (2, 3), (3, 5), (1, 4), (4, 5)], 5, 1) == [5, 1, 4, 5]
+expect relating([(1, 4), (4, 5), (1, 2), (2, 3), (3, 5)], 5, 1) == [5, 1, 4, 5]
+
+test "the search is quick where there are countless ways down" {
+  var pairs = List<(Int, Int)>()
+  for context in 0..10_000 {
+    pairs.extend([(context, context + 1), (context, context + 2)])
+  }
+
+  expect relating(pairs, 10_000, 0) is some(chain) and chain.size == 5002
+}
