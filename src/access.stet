@@ -102,3 +102,12 @@ pub Bags is row_ids.Table {
 }
 
 pub fn bags(_: Member) -> sql.Writable<Bags, sql.Everyone> { Bags.rows() }
+
+pub type Relations {}
+
+Relations is tables.Shared {
+  name = "relation"
+  fixed = ["above", "below", "recorded_by"]
+}
+
+pub fn relations(_: Member) -> sql.Writable<Relations, sql.Everyone> { Relations.rows() }

@@ -1,5 +1,6 @@
 // The tables, and the rules that the database keeps whichever route or program writes to them.
 import server/db
+import server/db_rules
 import server/idempotency_sql
 
 pub type Migrations {}
@@ -49,6 +50,31 @@ pub Migrations is db.Schema {
           recorded_by bigint not null references account,
           recorded_at timestamptz not null default now());
         create index bag_by_context on bag (context, id)
+        """,
+    ),
+    db.step(
+      "create_relation",
+      """
+        create table relation (
+          id bigserial primary key,
+          above bigint not null references context,
+          below bigint not null references context,
+          recorded_by bigint not null references account,
+          recorded_at timestamptz not null default now(),
+          unique (above, below));
+        create index relation_by_below on relation (below)
+        """,
+    ),
+    db_rules.on_insert(
+      "new_relation_makes_no_loop",
+      "relation",
+      """
+        not exists (
+          with recursive beneath (number) as (
+            select new.below
+            union
+            select unnest(array(select below from relation where above = beneath.number)) from beneath)
+          select 1 from beneath where beneath.number = new.above)
         """,
     ),
   ]

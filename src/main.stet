@@ -14,6 +14,8 @@ import ./accounts
 import ./bags
 import ./contexts
 import ./database
+import ./loops
+import ./relations
 import ./trenches
 
 fn add_routes(edit router: http.Router<Text>) {
@@ -21,6 +23,7 @@ fn add_routes(edit router: http.Router<Text>) {
   trenches.add_routes(edit router)
   contexts.add_routes(edit router)
   bags.add_routes(edit router)
+  relations.add_routes(edit router)
   router.health("/healthz", () => true)
 }
 
@@ -54,7 +57,7 @@ fn main() {
         port,
         http_config,
         request => access.sign_in(request, admin_token),
-        http.json_errors,
+        loops.error_response,
         add_routes,
       )
     }

@@ -1,6 +1,8 @@
 // These tests run the real server beside an empty database, on a simulated network and clock.
 import json
 import keys { FakeKeys }
+import sql
+import tasks
 import server/db { Schema }
 import server/scenarios { Reply, TestClient, anonymous, as_user }
 import server/test_db
@@ -183,5 +185,84 @@ test "a retry doesn't record a bag twice, even if a reply is lost" {
     _ = simulate(only: [:lost_reply], () => add_bag(careful, 1))
     expect add_bag(careful, 1).status() == 201
     expect bags_in(ann, 1).size == 1
+  })
+}
+
+// ## Relations
+
+fn relate(client: TestClient, above: Int, below: Int) -> Reply {
+  client.post("/relations", json.object().int("above", above).int("below", below).finish())
+}
+
+fn relate_all(client: TestClient, pairs: [(Int, Int)]) {
+  for (above, below) in pairs { expect relate(client, above, below).status() == 201 }
+}
+
+fn relations_of(client: TestClient, context: Int) -> List<(Int, Int)> {
+  page = client.get("/contexts/{context}/relations")
+  (aboves, belows) = (column(page, "above"), column(page, "below"))
+  List.filled_by(aboves.size, at => (aboves[at], belows[at]))
+}
+
+fn loop_in(reply: Reply) -> List<Int> {
+  expect reply.status() == 409 and reply.text_at("code") == "loop"
+  json.decode<List<Int>>(reply.json_at("chain"))
+}
+
+test "a relation is listed under both of its contexts, and recorded once" {
+  with_server(() => {
+    ann = join("ann")
+    dig(ann, 3)
+    relate_all(ann, [(1, 2), (2, 3)])
+    expect relate(ann, 1, 2).text_at("code") == "already_recorded"
+    expect relate(ann, 1, 4).status() == 404 and relate(ann, 4, 1).status() == 404
+    expect relations_of(ann, 1) == [(1, 2)] and relations_of(ann, 2) == [(1, 2), (2, 3)]
+  })
+}
+
+test "a relation that would close a loop is refused, with the loop" {
+  with_server(() => {
+    ann = join("ann")
+    dig(ann, 4)
+    relate_all(ann, [(3, 4), (1, 2), (2, 3)])
+    expect loop_in(relate(ann, 1, 1)) == [1, 1]
+    expect loop_in(relate(ann, 2, 1)) == [2, 1, 2]
+    expect relate(ann, 4, 1).body
+      == `{"error":"that would put context 4 above itself","code":"loop","chain":[4,1,2,3,4]}`
+    expect relations_of(ann, 1) == [(1, 2)]
+    expect relate(ann, 1, 4).status() == 201
+  })
+}
+
+// The two new relations share no context, so locking their ends wouldn't be enough.
+test "when two diggers would close a loop between them, only one is saved" {
+  with_server(() => {
+    diggers = [join("ann"), join("bo")]
+    dig(diggers[0], 4)
+    relate_all(diggers[0], [(1, 2), (3, 4)])
+    pairs = [(2, 3), (4, 1)]
+    replies = tasks.map_index(2, i => relate(diggers[i], pairs[i].0, pairs[i].1))
+    expect replies.map(reply => reply.status()).sorted() == [201, 409]
+    expect replies.any(reply => reply.status() == 409 and loop_in(reply).size == 5)
+  })
+}
+
+// Sends a statement past the routes, as another program might. Returns why the database refused it.
+fn refusal_of(statement: sql.Statement) -> Text {
+  with db.Pool = db.new_pool(), db.Db = test_db.of_scene() {
+    _ = db.execute(statement) catch e { return e.operator_message() }
+  }
+
+  "it was saved"
+}
+
+test "the database itself refuses a loop" {
+  with_server(() => {
+    dig(director(), 3)
+    relate_all(director(), [(1, 2), (2, 3)])
+    closing = refusal_of("insert into relation (above, below, recorded_by) values (3, 1, 1)")
+    expect closing.contains("new_relation_makes_no_loop")
+    shortcut = refusal_of("insert into relation (above, below, recorded_by) values (1, 3, 1)")
+    expect shortcut == "it was saved"
   })
 }

@@ -1,0 +1,84 @@
+// Which contexts lie above which. A relation may join contexts in different trenches.
+import error
+import json { Json }
+import sql { Row }
+import server/db { Page, Tx }
+import server/http { Created }
+import server/row
+import server/verbs { Verbs }
+import ./access { Member }
+import ./contexts
+import ./fields { Paging }
+import ./loops
+import ./matrix { Relation }
+
+pub fn add_routes(edit router: http.Router<Text>) {
+  router.change("POST /relations", add_relation)
+  router.query("GET /contexts/:number/relations", list_relations)
+}
+
+data Record is Json, Row { id: Int, above: Int, below: Int, recorded_by: Int, recorded_at: Moment }
+data NewRelation is Json { above: Int, below: Int }
+
+// The transaction is serializable, so if another one changes the relations that this one has
+// checked, one of the two is run again and sees the other's work.
+fn add_relation(member: Member, edit tx: Tx, new: NewRelation) -> Created<Record> {
+  contexts.must_exist(member, edit tx, new.above)
+  contexts.must_exist(member, edit tx, new.below)
+  relation = Relation { above: new.above, below: new.below }
+  if is_recorded(member, edit tx, relation) {
+    fail error.conflict("that relation is already recorded", code: "already_recorded")
+  }
+
+  lower = down_from(member, edit tx, [relation.below])
+  if matrix.loop_from_relating(lower, relation) is some(chain) {
+    fail loops.refusal("that would put context {relation.above} above itself", chain)
+  }
+
+  Created(row.required(tx.execute_one<Record>("""
+    insert into {access.relations(member)} (above, below, recorded_by)
+    values ({relation.above}, {relation.below}, {access.account_id(member)})
+    returning *
+    """)))
+}
+
+fn is_recorded(member: Member, edit tx: Tx, relation: Relation) -> Bool {
+  tx.one<Int>("""
+    select id from {access.relations(member)}
+    where above = {relation.above} and below = {relation.below} limit 1
+    """)
+    is not none
+}
+
+fn list_relations(member: Member, edit tx: Tx, number: Int, paging: Paging) -> Page<Record> {
+  contexts.must_exist(member, edit tx, number)
+  rows = access.relations(member).where_any(["above = {number}", "below = {number}"])
+  tx.page<Record>(rows, "id", paging.page())
+}
+
+// ## Walking down
+
+pub data Beneath is Row { number: Int }
+
+// Each context that's anywhere beneath one of `tops`, once.
+//
+// The next step is a subquery and not a join, so that it always uses the index. Postgres may plan a
+// join as a scan of the whole table, which it would repeat for every level.
+pub fn beneath(member: Member, tops: [Int]) -> sql.Rows<Beneath> {
+  relations = access.relations(member)
+  """
+    with recursive beneath (number) as (
+      select below from {relations} where above = any({tops})
+      union
+      select unnest(array(select below from {relations} where above = beneath.number)) from beneath)
+    select number from beneath
+    """
+}
+
+// The relations on every chain that begins at one of `tops`.
+pub fn down_from(member: Member, edit tx: Tx, tops: [Int]) -> List<Relation> {
+  tx.all<Relation>("""
+    select above, below from {access.relations(member)}
+    where above = any({tops}::int8[] || array(select number from {beneath(member, tops)} lower))
+    """)
+}
