@@ -10,11 +10,13 @@ import server/verbs { Verbs }
 import ./access { Bags, Member }
 import ./contexts
 import ./fields { Description, Paging }
+import ./relations
 
 pub fn add_routes(edit router: http.Router<Text>) {
   router.change("POST /bags", add_bag)
   router.read("GET /bags/:id", show_bag)
   router.query("GET /contexts/:number/bags", list_bags)
+  router.query("GET /contexts/:number/bags-beneath", list_bags_beneath)
 }
 
 // The list is fixed, so that a search for pottery can't miss a bag that's labeled "Pot".
@@ -57,6 +59,11 @@ fn show_bag(member: Member, id: Int) -> Bag { error.found(db.find<Bag>(access.ba
 
 data Filter is http.Query { material: Material? = none }
 
+fn Filter.narrow(self, take rows: sql.Rows<Bags>) -> sql.Rows<Bags> {
+  material = @material else return rows
+  rows.where("material = {material}")
+}
+
 fn list_bags(
   member: Member,
   edit tx: Tx,
@@ -65,7 +72,21 @@ fn list_bags(
   paging: Paging,
 ) -> Page<Bag> {
   contexts.must_exist(member, edit tx, number)
-  var rows = access.bags(member).where("context = {number}")
-  if filter.material is some(material) { rows = rows.where("material = {material}") }
-  tx.page<Bag>(rows, "id", paging.page())
+  rows = access.bags(member).read_only().where("context = {number}")
+  tx.page<Bag>(filter.narrow(rows), "id", paging.page())
+}
+
+// The bags of every lower context, however far down and in whichever trench.
+fn list_bags_beneath(
+  member: Member,
+  edit tx: Tx,
+  number: Int,
+  filter: Filter,
+  paging: Paging,
+) -> Page<Bag> {
+  contexts.must_exist(member, edit tx, number)
+  lower = relations.beneath(member, [number])
+  rows =
+    access.bags(member).read_only().where("context in (select beneath.number from {lower} beneath)")
+  tx.page<Bag>(filter.narrow(rows), "id", paging.page())
 }

@@ -266,3 +266,31 @@ test "the database itself refuses a loop" {
     expect shortcut == "it was saved"
   })
 }
+
+// ## Finds beneath a context
+
+fn pottery_beneath(client: TestClient, context: Int) -> List<Int> {
+  column(client.get("/contexts/{context}/bags-beneath?material=pottery"), "id")
+}
+
+test "the pottery beneath a context is listed once, however far down and in whichever trench" {
+  with_server(() => {
+    ann = join("ann")
+    dig(ann, 7)
+
+    // There are two ways from 2 down to 5. Context 1 is higher, and 7 is off to the side.
+    relate_all(ann, [(1, 2), (2, 3), (2, 4), (3, 5), (4, 5), (5, 6), (7, 6)])
+    for context in 1..=7 { expect add_bag(ann, context).int_at("id") == context }
+    bone = add_bag(ann, 6, "bone").int_at("id")
+
+    expect pottery_beneath(ann, 2) == [3, 4, 5, 6]
+    expect pottery_beneath(ann, 6).is_empty()
+    expect column(ann.get("/contexts/5/bags-beneath"), "id") == [6, bone]
+    expect ann.get("/contexts/8/bags-beneath").status() == 404
+
+    path = "/contexts/2/bags-beneath?material=pottery&limit=3"
+    first = ann.get(path)
+    expect column(first, "id") == [3, 4, 5]
+    expect column(ann.get("{path}&after={first.text_at("next")}"), "id") == [6]
+  })
+}
