@@ -33,6 +33,14 @@ pub spec fn has_loop(relations: [Relation]) -> Bool {
   any chain: Chain { is_loop(relations, chain.contexts) }
 }
 
+// The relations as they'd be if `absorbed` were renumbered as `kept`.
+pub spec fn merged(relations: [Relation], kept: Int, absorbed: Int) -> [Relation] {
+  relations.map(relation => Relation {
+    above: if relation.above == absorbed { kept } else { relation.above },
+    below: if relation.below == absorbed { kept } else { relation.below },
+  })
+}
+
 // ## Checking a change
 
 // Returns the loop that adding `new` would close, which begins and ends with `new.above`.
@@ -50,6 +58,25 @@ pub fn loop_from_relating(relations: [Relation], new: Relation) -> List<Int>? {
 
   proof closes_loop(relations, new, chain)
   [new.above] + chain
+}
+
+// Returns a chain from the higher of two contexts down to the lower. Merging them would join its
+// ends.
+pub fn loop_from_merging(relations: [Relation], kept: Int, absorbed: Int) -> List<Int>? {
+  require kept != absorbed
+
+  // A refusal shows a real chain between the two.
+  claim if result is some(chain) {
+    leads_down(relations, chain, kept, absorbed) or leads_down(relations, chain, absorbed, kept)
+  }
+
+  // What's allowed never puts a context above itself.
+  claim if result is none and not has_loop(relations) {
+    not has_loop(merged(relations, kept, absorbed))
+  }
+
+  proof merging_adds_no_loop(relations, kept, absorbed)
+  chain_down(relations, kept, absorbed) else chain_down(relations, absorbed, kept)
 }
 
 // ## The search

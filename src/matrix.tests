@@ -27,3 +27,17 @@ test "the search is quick where there are countless ways down" {
 
   expect relating(pairs, 10_000, 0) is some(chain) and chain.size == 5002
 }
+
+fn merging(pairs: [(Int, Int)], kept: Int, absorbed: Int) -> List<Int>? {
+  loop_from_merging(relations_of(pairs), kept, absorbed)
+}
+
+expect merging([], 1, 2) is none
+expect merging([(1, 2)], 1, 2) == [1, 2]
+
+// The chain runs downward, whichever of the two is kept.
+expect merging([(1, 2), (2, 3)], 1, 3) == [1, 2, 3]
+expect merging([(1, 2), (2, 3)], 3, 1) == [1, 2, 3]
+
+// Two halves of one floor share what's above and below them.
+expect merging([(1, 2), (1, 3), (2, 4), (3, 4)], 2, 3) is none

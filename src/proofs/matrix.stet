@@ -103,3 +103,93 @@ proof fn relating_adds_no_loop(relations: [Relation], new: Relation) {
     loop_was_there(relations, new, chain.contexts)
   }
 }
+
+// ## Merging two contexts
+
+spec fn are_unrelated(relations: [Relation], kept: Int, absorbed: Int) -> Bool {
+  kept != absorbed
+    and not has_loop(relations)
+    and has_no_chain(relations, kept, absorbed)
+    and has_no_chain(relations, absorbed, kept)
+}
+
+// A chain that begins at one of two unrelated contexts goes on to neither of them.
+proof fn goes_to_neither(
+  relations: [Relation],
+  kept: Int,
+  absorbed: Int,
+  chain: [Int],
+  top: Int,
+  next: Int,
+) {
+  require are_unrelated(relations, kept, absorbed) and (top == kept or top == absorbed)
+  require chain.size > 0 and leads_down(relations, chain, top, chain[chain.size - 1])
+  require is_directly_above(relations, chain[chain.size - 1], next)
+  claim next != kept and next != absorbed and leads_down(relations, chain + [next], top, next)
+
+  longer = Chain { contexts: chain + [next] }
+  prove leads_down(relations, longer.contexts, top, next)
+  prove not is_loop(relations, longer.contexts)
+}
+
+// So a chain that leaves the merged context is an old one from either half, and never comes back.
+proof fn never_comes_back(
+  relations: [Relation],
+  kept: Int,
+  absorbed: Int,
+  chain: [Int],
+  bottom: Int,
+) {
+  require are_unrelated(relations, kept, absorbed)
+  require chain.size > 1 and leads_down(merged(relations, kept, absorbed), chain, kept, bottom)
+  claim bottom != kept
+  claim leads_down(relations, chain, kept, bottom)
+    or leads_down(relations, [absorbed] + chain[1..], absorbed, bottom)
+  decreases chain.size
+
+  (before, previous) = (chain[..chain.size - 1], chain[chain.size - 2])
+  prove is_directly_above(merged(relations, kept, absorbed), previous, bottom)
+  if relations.first_where(
+    relation => (if relation.above == absorbed { kept } else { relation.above }) == previous
+      and (if relation.below == absorbed { kept } else { relation.below }) == bottom
+  ) is some(last) {
+    if chain.size == 2 {
+      goes_to_neither(relations, kept, absorbed, [last.above], last.above, last.below)
+    } else {
+      never_comes_back(relations, kept, absorbed, before, previous)
+      if leads_down(relations, before, kept, previous) {
+        goes_to_neither(relations, kept, absorbed, before, kept, last.below)
+      } else {
+        goes_to_neither(relations, kept, absorbed, [absorbed] + before[1..], absorbed, last.below)
+      }
+    }
+  }
+}
+
+proof fn no_loop_after_merge(relations: [Relation], kept: Int, absorbed: Int, chain: [Int]) {
+  require are_unrelated(relations, kept, absorbed)
+  claim not is_loop(merged(relations, kept, absorbed), chain)
+
+  if is_loop(merged(relations, kept, absorbed), chain) {
+    if chain.find(kept) is some(start) {
+      loop_from(merged(relations, kept, absorbed), chain, start)
+      never_comes_back(relations, kept, absorbed, chain[start..] + chain[1..start + 1], kept)
+    } else {
+      is_witness(relations, Chain { contexts: chain })
+    }
+  }
+}
+
+proof fn merging_adds_no_loop(relations: [Relation], kept: Int, absorbed: Int) {
+  claim if are_unrelated(relations, kept, absorbed) {
+    not has_loop(merged(relations, kept, absorbed))
+  }
+
+  if are_unrelated(relations, kept, absorbed) {
+    prove every chain: Chain {
+      not is_loop(merged(relations, kept, absorbed), chain.contexts)
+    } by {
+      no_loop_after_merge(relations, kept, absorbed, chain.contexts)
+    }
+  }
+}
