@@ -8,6 +8,7 @@ import server/auth
 import server/http
 import server/row_ids
 import server/tables
+import server/verbs
 
 // ## Callers
 
@@ -19,6 +20,9 @@ pub Role is Row
 
 // Anyone on the team.
 pub type Member = http.SignedIn<Text>
+
+// A supervisor, or the director.
+pub type Supervisor = verbs.HasRole<Text, 1>
 
 pub type Director = http.Staff<Text>
 
@@ -107,7 +111,22 @@ pub type Relations {}
 
 Relations is tables.Shared {
   name = "relation"
-  fixed = ["above", "below", "recorded_by"]
+  fixed = ["above", "below", "recorded_above", "recorded_below", "recorded_by"]
 }
 
 pub fn relations(_: Member) -> sql.Writable<Relations, sql.Everyone> { Relations.rows() }
+
+// ## Merges
+// Anyone may read them, and only a supervisor may add one.
+
+pub type Merges {}
+Merges is tables.Shared { name = "context_merge" }
+
+pub Merges is row_ids.Table {
+  Key = Int
+  fn column() -> row_ids.Column { Merges.whole().ids_in("id") }
+}
+
+pub fn merges(_: Member) -> sql.Rows<Merges> { Merges.rows().read_only() }
+
+pub fn merges_to_add(_: Supervisor) -> sql.Writable<Merges, sql.Everyone> { Merges.rows() }

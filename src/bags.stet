@@ -38,6 +38,7 @@ Material is Row
 data Bag is Json, Row {
   id: Id<Bags>,
   context: Int,
+  recorded_in: Int,  // The number on its label, which a merge leaves as it is.
   material: Material,
   description: Text,
   recorded_by: Int,
@@ -47,10 +48,12 @@ data Bag is Json, Row {
 data Label is Json { context: Int, material: Material, description: Description = "" }
 
 fn add_bag(member: Member, edit tx: Tx, label: Label) -> Created<Bag> {
-  contexts.must_exist(member, edit tx, label.context)
+  context = contexts.current_number(member, edit tx, label.context)
   Created(row.required(tx.execute_one<Bag>("""
-    insert into {access.bags(member)} (context, material, description, recorded_by)
-    values ({label.context}, {label.material}, {label.description}, {access.account_id(member)})
+    insert into {access.bags(member)} (context, recorded_in, material, description, recorded_by)
+    values (
+      {context}, {label.context}, {label.material}, {label.description},
+      {access.account_id(member)})
     returning *
     """)))
 }
@@ -71,8 +74,8 @@ fn list_bags(
   filter: Filter,
   paging: Paging,
 ) -> Page<Bag> {
-  contexts.must_exist(member, edit tx, number)
-  rows = access.bags(member).read_only().where("context = {number}")
+  context = contexts.current_number(member, edit tx, number)
+  rows = access.bags(member).read_only().where("context = {context}")
   tx.page<Bag>(filter.narrow(rows), "id", paging.page())
 }
 
@@ -84,8 +87,8 @@ fn list_bags_beneath(
   filter: Filter,
   paging: Paging,
 ) -> Page<Bag> {
-  contexts.must_exist(member, edit tx, number)
-  lower = relations.beneath(member, [number])
+  context = contexts.current_number(member, edit tx, number)
+  lower = relations.beneath(member, [context])
   rows =
     access.bags(member).read_only().where("context in (select beneath.number from {lower} beneath)")
   tx.page<Bag>(filter.narrow(rows), "id", paging.page())

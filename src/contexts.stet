@@ -18,13 +18,16 @@ pub fn add_routes(edit router: http.Router<Text>) {
   router.change("POST /contexts", add_context)
 }
 
-data Context is Json, Row {
+data Context is Row {
   number: Id<Contexts>,
   trench: Int,
   description: Text,
   recorded_by: Int,
   recorded_at: Moment,
+  merged_into: Int?,
 }
+
+Context is Json { writes_null = true }
 
 data Filter is http.Query { trench: Int? = none }
 
@@ -50,10 +53,11 @@ fn add_context(member: Member, edit tx: Tx, new: NewContext) -> Created<Context>
     """)))
 }
 
-pub fn must_exist(member: Member, edit tx: Tx, number: Int) {
-  if tx.one<Int>("select number from {access.contexts(member)} where number = {number}") is none {
-    fail no_such_context(number)
-  }
+// Returns the number that a context is now known by, which is its own unless it has been merged
+// away. Every route that's given a number goes through this, so an old one keeps working.
+pub fn current_number(member: Member, edit tx: Tx, number: Int) -> Int {
+  tx.one<Int>("select current_number from {access.contexts(member)} where number = {number}")
+    else fail no_such_context(number)
 }
 
 fn no_such_context(number: Int) -> error.Error { error.not_found("there's no context {number}") }

@@ -27,6 +27,8 @@ pub Migrations is db.Schema {
       "create_trench",
       "create table trench (id bigserial primary key, name text not null unique)",
     ),
+    // A context that's merged away keeps its row. `merged_into` names the context that its layer is
+    // now known by, and the last key makes that one that hasn't been merged away itself.
     db.step(
       "create_context",
       """
@@ -35,33 +37,50 @@ pub Migrations is db.Schema {
           trench bigint not null references trench,
           description text not null,
           recorded_by bigint not null references account,
-          recorded_at timestamptz not null default now());
-        create index context_by_trench on context (trench, number)
+          recorded_at timestamptz not null default now(),
+          merged_into bigint check (merged_into <> number),
+          current_number bigint not null generated always as (coalesce(merged_into, number)) stored,
+          unique (number, current_number),
+          foreign key (merged_into, merged_into) references context (number, current_number));
+        create index context_by_trench on context (trench, number);
+        create index context_by_merged_into on context (merged_into)
         """,
     ),
+    // A bag has the number that it was recorded under, and that context's current number. The key
+    // ties the two together, and carries the bag over when the context is merged away.
     db.step(
       "create_bag",
       """
         create table bag (
           id bigserial primary key,
-          context bigint not null references context,
+          context bigint not null,
+          recorded_in bigint not null,
           material text not null,
           description text not null,
           recorded_by bigint not null references account,
-          recorded_at timestamptz not null default now());
+          recorded_at timestamptz not null default now(),
+          constraint bag_follows_context foreign key (recorded_in, context)
+            references context (number, current_number) on update cascade);
         create index bag_by_context on bag (context, id)
         """,
     ),
+    // Each end of a relation follows its context as a bag does.
     db.step(
       "create_relation",
       """
         create table relation (
           id bigserial primary key,
-          above bigint not null references context,
-          below bigint not null references context,
+          above bigint not null,
+          below bigint not null,
+          recorded_above bigint not null,
+          recorded_below bigint not null,
           recorded_by bigint not null references account,
           recorded_at timestamptz not null default now(),
-          unique (above, below));
+          foreign key (recorded_above, above)
+            references context (number, current_number) on update cascade,
+          foreign key (recorded_below, below)
+            references context (number, current_number) on update cascade);
+        create index relation_by_above on relation (above, below);
         create index relation_by_below on relation (below)
         """,
     ),
@@ -75,6 +94,18 @@ pub Migrations is db.Schema {
             union
             select unnest(array(select below from relation where above = beneath.number)) from beneath)
           select 1 from beneath where beneath.number = new.above)
+        """,
+    ),
+    db.step(
+      "create_merge",
+      """
+        create table context_merge (
+          id bigserial primary key,
+          kept bigint not null references context,
+          absorbed bigint not null unique references context,
+          reason text not null,
+          merged_by bigint not null references account,
+          merged_at timestamptz not null default now())
         """,
     ),
   ]

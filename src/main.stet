@@ -15,6 +15,7 @@ import ./bags
 import ./contexts
 import ./database
 import ./loops
+import ./merges
 import ./relations
 import ./trenches
 
@@ -24,6 +25,7 @@ fn add_routes(edit router: http.Router<Text>) {
   contexts.add_routes(edit router)
   bags.add_routes(edit router)
   relations.add_routes(edit router)
+  merges.add_routes(edit router)
   router.health("/healthz", () => true)
 }
 

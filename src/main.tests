@@ -256,14 +256,19 @@ fn refusal_of(statement: sql.Statement) -> Text {
   "it was saved"
 }
 
+fn refusal_of_relation(above: Int, below: Int) -> Text {
+  refusal_of("""
+    insert into relation (above, below, recorded_above, recorded_below, recorded_by)
+    values ({above}, {below}, {above}, {below}, 1)
+    """)
+}
+
 test "the database itself refuses a loop" {
   with_server(() => {
     dig(director(), 3)
     relate_all(director(), [(1, 2), (2, 3)])
-    closing = refusal_of("insert into relation (above, below, recorded_by) values (3, 1, 1)")
-    expect closing.contains("new_relation_makes_no_loop")
-    shortcut = refusal_of("insert into relation (above, below, recorded_by) values (1, 3, 1)")
-    expect shortcut == "it was saved"
+    expect refusal_of_relation(3, 1).contains("new_relation_makes_no_loop")
+    expect refusal_of_relation(1, 3) == "it was saved"
   })
 }
 
@@ -292,5 +297,94 @@ test "the pottery beneath a context is listed once, however far down and in whic
     first = ann.get(path)
     expect column(first, "id") == [3, 4, 5]
     expect column(ann.get("{path}&after={first.text_at("next")}"), "id") == [6]
+  })
+}
+
+// ## Merges
+
+fn merge(client: TestClient, keep: Int, absorb: Int) -> Reply {
+  body = json.object().int("keep", keep).int("absorb", absorb).text("reason", "One floor").finish()
+  client.post("/merges", body)
+}
+
+test "only a supervisor can merge" {
+  with_server(() => {
+    (ann, sue) = (join("ann"), join("sue", :supervisor))
+    dig(ann, 3)
+    expect merge(anonymous(), 1, 2).status() == 401 and merge(ann, 1, 2).status() == 403
+    expect ann.get("/contexts/2").json_at("merged_into") == "null"
+    expect merge(sue, 1, 2).int_at("merged_by") == 3
+    expect merge(director(), 1, 3).status() == 201
+  })
+}
+
+test "a merge carries over the bags and relations of both contexts" {
+  with_server(() => {
+    sue = join("sue", :supervisor)
+    dig(sue, 6)
+    relate_all(sue, [(1, 3), (2, 4), (3, 5), (4, 5), (4, 6)])
+    for context in 1..=6 { _ = add_bag(sue, context) }
+    expect pottery_beneath(sue, 1) == [3, 5]
+
+    expect merge(sue, 3, 4).status() == 201
+    expect bags_in(sue, 3) == [3, 4]
+    expect relations_of(sue, 3) == [(1, 3), (2, 3), (3, 5), (3, 5), (3, 6)]
+    expect pottery_beneath(sue, 1) == [3, 4, 5, 6] and pottery_beneath(sue, 2) == [3, 4, 5, 6]
+
+    // Each still shows the number that it was recorded under.
+    expect column(sue.get("/contexts/3/bags"), "recorded_in") == [3, 4]
+    expect column(sue.get("/contexts/5/relations"), "recorded_above") == [3, 4]
+  })
+}
+
+test "an old number leads to its layer, through any number of merges" {
+  with_server(() => {
+    sue = join("sue", :supervisor)
+    dig(sue, 5)
+    expect merge(sue, 2, 1).status() == 201
+    expect merge(sue, 3, 1).int_at("absorbed") == 2
+    for number in [1, 2] {
+      expect sue.get("/contexts/{number}").int_at("merged_into") == 3
+    }
+
+    expect sue.get("/contexts/2").int_at("trench") == 2
+    for number in [1, 2, 3] {
+      history = sue.get("/contexts/{number}/merges")
+      expect column(history, "absorbed") == [1, 2] and column(history, "kept") == [2, 3]
+    }
+
+    expect column(sue.get("/contexts/4/merges"), "id").is_empty()
+
+    // A digger may still have the old number on a label.
+    bag = add_bag(sue, 1)
+    expect bag.int_at("context") == 3 and bag.int_at("recorded_in") == 1
+    relate_all(sue, [(1, 4), (5, 2)])
+    expect bags_in(sue, 2) == [1] and relations_of(sue, 1) == [(3, 4), (5, 3)]
+    expect loop_in(relate(sue, 1, 2)) == [3, 3] and loop_in(relate(sue, 4, 2)) == [4, 3, 4]
+    expect merge(sue, 1, 2).text_at("code") == "same_context"
+    expect merge(sue, 4, 4).text_at("code") == "same_context"
+    expect merge(sue, 4, 6).status() == 404 and merge(sue, 6, 4).status() == 404
+  })
+}
+
+fn stored_rows() -> List<List<List<Text?>>> {
+  [
+    test_db.rows("select * from context order by number"),
+    test_db.rows("select * from bag order by id"),
+    test_db.rows("select * from relation order by id"),
+    test_db.rows("select * from context_merge order by id"),
+  ]
+}
+
+test "a merge that would make a loop is refused whole, with the chain" {
+  with_server(() => {
+    sue = join("sue", :supervisor)
+    dig(sue, 4)
+    relate_all(sue, [(1, 2), (2, 3), (3, 4)])
+    for context in 1..=4 { _ = add_bag(sue, context) }
+    before = stored_rows()
+    expect loop_in(merge(sue, 1, 4)) == [1, 2, 3, 4] and loop_in(merge(sue, 4, 1)) == [1, 2, 3, 4]
+    expect loop_in(merge(sue, 3, 2)) == [2, 3]
+    expect stored_rows() == before
   })
 }

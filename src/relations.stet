@@ -17,15 +17,27 @@ pub fn add_routes(edit router: http.Router<Text>) {
   router.query("GET /contexts/:number/relations", list_relations)
 }
 
-data Record is Json, Row { id: Int, above: Int, below: Int, recorded_by: Int, recorded_at: Moment }
+// `above` and `below` follow merges. The numbers that it was recorded with stay as they are.
+data Record is Json, Row {
+  id: Int,
+  above: Int,
+  below: Int,
+  recorded_above: Int,
+  recorded_below: Int,
+  recorded_by: Int,
+  recorded_at: Moment,
+}
+
 data NewRelation is Json { above: Int, below: Int }
 
 // The transaction is serializable, so if another one changes the relations that this one has
 // checked, one of the two is run again and sees the other's work.
 fn add_relation(member: Member, edit tx: Tx, new: NewRelation) -> Created<Record> {
-  contexts.must_exist(member, edit tx, new.above)
-  contexts.must_exist(member, edit tx, new.below)
-  relation = Relation { above: new.above, below: new.below }
+  relation = Relation {
+    above: contexts.current_number(member, edit tx, new.above),
+    below: contexts.current_number(member, edit tx, new.below),
+  }
+
   if is_recorded(member, edit tx, relation) {
     fail error.conflict("that relation is already recorded", code: "already_recorded")
   }
@@ -36,8 +48,9 @@ fn add_relation(member: Member, edit tx: Tx, new: NewRelation) -> Created<Record
   }
 
   Created(row.required(tx.execute_one<Record>("""
-    insert into {access.relations(member)} (above, below, recorded_by)
-    values ({relation.above}, {relation.below}, {access.account_id(member)})
+    insert into {access.relations(member)} (above, below, recorded_above, recorded_below, recorded_by)
+    values (
+      {relation.above}, {relation.below}, {new.above}, {new.below}, {access.account_id(member)})
     returning *
     """)))
 }
@@ -51,8 +64,8 @@ fn is_recorded(member: Member, edit tx: Tx, relation: Relation) -> Bool {
 }
 
 fn list_relations(member: Member, edit tx: Tx, number: Int, paging: Paging) -> Page<Record> {
-  contexts.must_exist(member, edit tx, number)
-  rows = access.relations(member).where_any(["above = {number}", "below = {number}"])
+  context = contexts.current_number(member, edit tx, number)
+  rows = access.relations(member).where_any(["above = {context}", "below = {context}"])
   tx.page<Record>(rows, "id", paging.page())
 }
 

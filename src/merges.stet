@@ -1,0 +1,72 @@
+// Merging two contexts that prove to be one layer, and the history of those merges.
+import error
+import json { Json }
+import sql { Row }
+import server/db { Page, Tx }
+import server/http { Created }
+import server/row
+import server/row_ids { Id }
+import server/verbs { Verbs }
+import ./access { Member, Merges, Supervisor }
+import ./contexts
+import ./fields { Description, Paging }
+import ./loops
+import ./matrix
+import ./relations
+
+pub fn add_routes(edit router: http.Router<Text>) {
+  router.change("POST /merges", merge)
+  router.query("GET /contexts/:number/merges", list_merges)
+}
+
+data Merge is Json, Row {
+  id: Id<Merges>,
+  kept: Int,
+  absorbed: Int,
+  reason: Text,
+  merged_by: Int,
+  merged_at: Moment,
+}
+
+data NewMerge is Json { keep: Int, absorb: Int, reason: Description = "" }
+
+fn merge(supervisor: Supervisor, edit tx: Tx, new: NewMerge) -> Created<Merge> {
+  member = supervisor.caller
+  kept = contexts.current_number(member, edit tx, new.keep)
+  absorbed = contexts.current_number(member, edit tx, new.absorb)
+  if kept == absorbed {
+    fail error.conflict("both are context {kept}", code: "same_context")
+  }
+
+  lower = relations.down_from(member, edit tx, [kept, absorbed])
+  if matrix.loop_from_merging(lower, kept, absorbed) is some(chain) {
+    fail loops.refusal(
+      "merging contexts {kept} and {absorbed} would put them above themselves",
+      chain,
+    )
+  }
+
+  // This also renumbers any that were merged into `absorbed` before. The foreign keys then carry
+  // over the bags and the relations.
+  tx.must_change("""
+    update {access.contexts(member)} set merged_into = {kept}
+    where number = {absorbed} or merged_into = {absorbed}
+    """)
+
+  Created(row.required(tx.execute_one<Merge>("""
+    insert into {access.merges_to_add(supervisor)} (kept, absorbed, reason, merged_by)
+    values ({kept}, {absorbed}, {new.reason}, {access.account_id(member)})
+    returning *
+    """)))
+}
+
+// Every merge that went to make this context's layer, oldest first.
+fn list_merges(member: Member, edit tx: Tx, number: Int, paging: Paging) -> Page<Merge> {
+  context = contexts.current_number(member, edit tx, number)
+  rows = access.merges(member).where("""
+    absorbed in (
+      select context.number from {access.contexts(member)} where context.merged_into = {context})
+    """)
+
+  tx.page<Merge>(rows, "id", paging.page())
+}
