@@ -108,5 +108,34 @@ pub Migrations is db.Schema {
           merged_at timestamptz not null default now())
         """,
     ),
+    db_rules.on_update(
+      "merge_makes_no_loop",
+      "context",
+      """
+        new.current_number = old.current_number or not exists (
+          with recursive beneath (number) as (
+            select below from relation where above = new.current_number
+            union
+            select unnest(array(select below from relation where above = beneath.number))
+            from beneath)
+          select 1 from beneath where beneath.number = new.current_number)
+        """,
+    ),
+    db_rules.on_update(
+      "merge_is_in_the_history",
+      "context",
+      """
+        new.current_number = old.current_number or exists (
+          select 1 from context_merge
+          where absorbed = old.current_number and kept = new.current_number)
+        """,
+    ),
+    db_rules.on_insert(
+      "merge_is_by_a_supervisor",
+      "context_merge",
+      """
+        exists (select 1 from account where id = new.merged_by and role in ('supervisor', 'director'))
+        """,
+    ),
   ]
 }

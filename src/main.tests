@@ -388,3 +388,85 @@ test "a merge that would make a loop is refused whole, with the chain" {
     expect stored_rows() == before
   })
 }
+
+fn refusal_of_merge(kept: Int, absorbed: Int, by: Int) -> Text {
+  refusal_of("""
+    with renumbered as (update context set merged_into = {kept} where number = {absorbed})
+    insert into context_merge (kept, absorbed, reason, merged_by)
+    values ({kept}, {absorbed}, '', {by})
+    """)
+}
+
+test "the database itself refuses a bad merge, or a bag with no context" {
+  with_server(() => {
+    dig(join("ann"), 6)
+    relate_all(director(), [(1, 2), (2, 3)])
+    expect refusal_of_merge(1, 3, by: 1).contains("merge_makes_no_loop")
+    expect refusal_of_merge(1, 2, by: 1).contains("merge_makes_no_loop")
+    expect refusal_of_merge(4, 5, by: 2).contains("merge_is_by_a_supervisor")
+    unrecorded = refusal_of("update context set merged_into = 4 where number = 5")
+    expect unrecorded.contains("merge_is_in_the_history")
+    expect refusal_of_merge(4, 5, by: 1) == "it was saved"
+
+    // Nothing can be left behind in a context that has been merged away.
+    expect refusal_of_merge(5, 6, by: 1).contains("context_merged_into")
+    _ = add_bag(director(), 5)
+    expect refusal_of("update bag set context = 5").contains("bag_follows_context")
+    expect refusal_of("update bag set context = 7, recorded_in = 7").contains("bag_follows_context")
+  })
+}
+
+// ## Merges that race with other work
+
+// Runs the calls side by side, each time in another order and with another fault. A call may be cut
+// off, so it then runs them again, as their clients would. Returns those last statuses.
+fn race(count: Size, call: concurrent fn(Int, Str) -> Reply) -> List<Int> {
+  _ = simulate(() => tasks.map_index(count, i => call(i, "key {i}")))
+  List.filled_by(count, i => call(i, "key {i}").status())
+}
+
+fn keyed(client: TestClient, key: Str) -> TestClient { client.with_header("idempotency-key", key) }
+
+test "a merge and a relation that would make a loop between them aren't both saved" {
+  set_time_limit(5m)
+  with_server(() => {
+    ann = join("ann")
+    dig(ann, 4)
+    relate_all(ann, [(1, 2), (3, 4)])
+    statuses = race(2, (i, key) => {
+      if i == 0 { merge(keyed(director(), key), 1, 4) } else { relate(keyed(ann, key), 2, 3) }
+    })
+
+    expect statuses.sorted() == [201, 409]
+    expect (ann.get("/contexts/4").json_at("merged_into") == "1") == (statuses[0] == 201)
+    expect relations_of(ann, 2).has((2, 3)) == (statuses[1] == 201)
+  })
+}
+
+test "two merges that would make a loop between them aren't both saved" {
+  with_server(() => {
+    supervisors = [join("sue", :supervisor), director()]
+    dig(director(), 4)
+    relate_all(director(), [(1, 2), (3, 4)])
+    pairs = [(2, 3), (4, 1)]
+    statuses = tasks.map_index(2, i => merge(supervisors[i], pairs[i].0, pairs[i].1).status())
+    expect statuses.sorted() == [201, 409]
+  })
+}
+
+test "what's recorded during a merge ends up in the context that's kept" {
+  set_time_limit(5m)
+  with_server(() => {
+    ann = join("ann")
+    dig(ann, 3)
+    statuses = race(3, (i, key) => match i {
+      0 => merge(keyed(director(), key), 1, 2)
+      1 => add_bag(keyed(ann, key), 2)
+      else => relate(keyed(ann, key), 2, 3)
+    })
+
+    expect statuses == [201, 201, 201]
+    expect column(ann.get("/contexts/1/bags"), "context") == [1]
+    expect relations_of(ann, 1) == [(1, 3)]
+  })
+}
