@@ -1,6 +1,7 @@
 // Who is calling, and which rows they may reach. A statement takes each table from one of these
 // functions, and each asks for the kind of caller who may use it.
 
+import error
 import json { Json }
 import keys
 import sql { Row }
@@ -49,6 +50,13 @@ pub fn sign_in(request: http.SignInRequest, admin_token: keys.Key) -> auth.SignI
 
 pub fn account_id(member: Member) -> Int {
   member.id.to_int() else panic("sign_in only returns an account's number")
+}
+
+// A record is corrected by whoever made it, or by a supervisor.
+pub fn check_may_correct(member: Member, recorded_by: Int) {
+  if member.role < Int(Role.supervisor) and account_id(member) != recorded_by {
+    fail error.forbidden("only a supervisor can correct someone else's record")
+  }
 }
 
 // ## Accounts

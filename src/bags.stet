@@ -15,6 +15,7 @@ import ./relations
 pub fn add_routes(edit router: http.Router<Text>) {
   router.change("POST /bags", add_bag)
   router.read("GET /bags/:id", show_bag)
+  router.change("PATCH /bags/:id", correct_bag)
   router.query("GET /contexts/:number/bags", list_bags)
   router.query("GET /contexts/:number/bags-beneath", list_bags_beneath)
 }
@@ -40,7 +41,7 @@ data Bag is Json, Row {
   context: Int,
   recorded_in: Int,  // The number on its label, which a merge leaves as it is.
   material: Material,
-  description: Text,
+  description: Description,
   recorded_by: Int,
   recorded_at: Moment,
 }
@@ -59,6 +60,24 @@ fn add_bag(member: Member, edit tx: Tx, label: Label) -> Created<Bag> {
 }
 
 fn show_bag(member: Member, id: Int) -> Bag { error.found(db.find<Bag>(access.bags(member), id)) }
+
+fn correct_bag(member: Member, edit tx: Tx, id: Int, patch: http.Patch<Label>) -> Bag {
+  bag = error.found(tx.find<Bag>(access.bags(member), id))
+  access.check_may_correct(member, bag.recorded_by)
+  label = patch.applied_to(Label {
+    context: bag.recorded_in,
+    material: bag.material,
+    description: bag.description,
+  })
+
+  context = contexts.current_number(member, edit tx, label.context)
+  row.required(tx.execute_one<Bag>("""
+    update {access.bags(member)}
+    set context = {context}, recorded_in = {label.context}, material = {label.material},
+      description = {label.description}
+    where id = {id} returning *
+    """))
+}
 
 data Filter is http.Query { material: Material? = none }
 

@@ -16,6 +16,7 @@ pub fn add_routes(edit router: http.Router<Text>) {
   router.read("GET /contexts", list_contexts)
   router.read("GET /contexts/:number", show_context)
   router.change("POST /contexts", add_context)
+  router.change("PATCH /contexts/:number", correct_context)
 }
 
 data Context is Row {
@@ -53,8 +54,22 @@ fn add_context(member: Member, edit tx: Tx, new: NewContext) -> Created<Context>
     """)))
 }
 
+data Correction is Json { description: Description }
+
+// A context that's been merged away still has its own description, so this doesn't follow a merge.
+fn correct_context(member: Member, edit tx: Tx, number: Int, correction: Correction) -> Context {
+  recorded_by = tx.one<Int>(
+    "select recorded_by from {access.contexts(member)} where number = {number}"
+  ) else fail no_such_context(number)
+  access.check_may_correct(member, recorded_by)
+  row.required(tx.execute_one<Context>("""
+    update {access.contexts(member)} set description = {correction.description}
+    where number = {number} returning *
+    """))
+}
+
 // Returns the number that a context is now known by, which is its own unless it has been merged
-// away. Every route that's given a number goes through this, so an old one keeps working.
+// away. Bags, relations and merges go through this, so an old number keeps working.
 pub fn current_number(member: Member, edit tx: Tx, number: Int) -> Int {
   tx.one<Int>("select current_number from {access.contexts(member)} where number = {number}")
     else fail no_such_context(number)

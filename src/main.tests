@@ -470,3 +470,53 @@ test "what's recorded during a merge ends up in the context that's kept" {
     expect relations_of(ann, 1) == [(1, 3)]
   })
 }
+
+// ## Corrections
+
+test "withdrawing a wrong relation lets a merge go ahead" {
+  with_server(() => {
+    (ann, bo, sue) = (join("ann"), join("bo"), join("sue", :supervisor))
+    dig(ann, 3)
+    relate_all(ann, [(1, 2), (2, 3)])
+    expect loop_in(merge(sue, 1, 3)) == [1, 2, 3]
+    expect bo.delete("/relations/2").status() == 403 and relations_of(bo, 3) == [(2, 3)]
+    expect ann.delete("/relations/2").status() == 204 and ann.delete("/relations/2").status() == 404
+    expect merge(sue, 1, 3).status() == 201
+    expect sue.delete("/relations/1").status() == 204 and relations_of(bo, 1).is_empty()
+  })
+}
+
+test "a bag that's corrected moves whole to one real context" {
+  with_server(() => {
+    (ann, bo, sue) = (join("ann"), join("bo"), join("sue", :supervisor))
+    dig(ann, 3)
+    _ = ann.post("/bags", `{"context":1,"material":"bone","description":"Two ribs"}`)
+    expect bo.patch("/bags/1", `{"context":2}`).status() == 403
+    expect ann.patch("/bags/1", `{"context":4}`).status() == 404
+    expect ann.patch("/bags/1", `{"context":null}`).status() == 400
+    expect bags_in(ann, 1) == [1]
+
+    moved = ann.patch("/bags/1", `{"context":2}`)
+    expect moved.text_at("material") == "bone" and moved.text_at("description") == "Two ribs"
+    expect bags_in(ann, 1).is_empty() and bags_in(ann, 2) == [1]
+
+    // Correcting something else keeps the number on its label.
+    expect merge(sue, 3, 2).status() == 201
+    changed = sue.patch("/bags/1", `{"material":"shell"}`)
+    expect changed.int_at("context") == 3 and changed.int_at("recorded_in") == 2
+    expect changed.text_at("material") == "shell" and changed.int_at("recorded_by") == 2
+  })
+}
+
+test "a context's description can be corrected, and nothing else about it" {
+  with_server(() => {
+    (ann, bo) = (join("ann"), join("bo"))
+    dig(ann, 2)
+    expect bo.patch("/contexts/1", `{"description":"Pit fill"}`).status() == 403
+    expect ann.patch("/contexts/1", `{"description":"Pit fill"}`).status() == 200
+    expect ann.patch("/contexts/3", `{"description":"Pit fill"}`).status() == 404
+    expect ann.patch("/contexts/1", `{"description":"","merged_into":2}`).status() == 400
+    expect bo.get("/contexts/1").text_at("description") == "Pit fill"
+    expect bo.get("/contexts/2").text_at("description") == "Brown silt"
+  })
+}

@@ -14,6 +14,7 @@ import ./matrix { Relation }
 
 pub fn add_routes(edit router: http.Router<Text>) {
   router.change("POST /relations", add_relation)
+  router.change("DELETE /relations/:id", withdraw_relation)
   router.query("GET /contexts/:number/relations", list_relations)
 }
 
@@ -61,6 +62,13 @@ fn is_recorded(member: Member, edit tx: Tx, relation: Relation) -> Bool {
     where above = {relation.above} and below = {relation.below} limit 1
     """)
     is not none
+}
+
+// This is how a wrong relation is taken out of a loop's chain.
+fn withdraw_relation(member: Member, edit tx: Tx, id: Int) {
+  record = error.found(tx.find<Record>(access.relations(member), id))
+  access.check_may_correct(member, record.recorded_by)
+  tx.delete(access.relations(member), record)
 }
 
 fn list_relations(member: Member, edit tx: Tx, number: Int, paging: Paging) -> Page<Record> {
