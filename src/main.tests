@@ -3,6 +3,7 @@ import json
 import keys { FakeKeys }
 import sql
 import tasks
+import server/access_test { Customer }
 import server/db { Schema }
 import server/scenarios { Reply, TestClient, anonymous, as_user }
 import server/test_db
@@ -48,7 +49,7 @@ test "only the director hands out tokens, and a new token ends the last one" {
 test "someone whose token is revoked is shut out, and stays on the list of the team" {
   with_server(() => {
     (ann, sue) = (join("ann"), join("sue", :supervisor))
-    expect sue.delete("/accounts/2/token").status() == 403
+    for member in [ann, sue] { expect member.delete("/accounts/2/token").status() == 403 }
     expect director().delete("/accounts/2/token").status() == 204
     expect ann.get("/accounts").status() == 401
     expect sue.get("/accounts").json_at("items.1") == `{"id":2,"name":"ann","role":"digger"}`
@@ -518,5 +519,194 @@ test "a context's description can be corrected, and nothing else about it" {
     expect ann.patch("/contexts/1", `{"description":"","merged_into":2}`).status() == 400
     expect bo.get("/contexts/1").text_at("description") == "Pit fill"
     expect bo.get("/contexts/2").text_at("description") == "Brown silt"
+  })
+}
+
+// ## Every route
+
+fn set_up_team(name: Str) -> Customer {
+  supervisor = join("{name} supervisor", :supervisor)
+  (digger, leaver) = (join("{name} digger"), join("{name} leaver"))
+  leaver_id = column(director().get("/accounts"), "id").last() else panic("they've just joined")
+  _ = director().delete("/accounts/{leaver_id}/token")
+  trench = add_trench(supervisor, name).int_at("id")
+  numbers = List.filled_by(6, _ => add_context(supervisor, trench, name).int_at("number"))
+  relate_all(supervisor, [(numbers[0], numbers[1]), (numbers[1], numbers[2])])
+  for number in numbers { _ = add_bag(supervisor, number) }
+  _ = merge(supervisor, numbers[0], numbers[3])
+  Customer {
+    people: [director(), supervisor, digger],
+    refused: [
+      (digger, "POST /merges"),
+      (digger, "POST /accounts"),
+      (supervisor, "POST /accounts"),
+      (leaver, "/*"),
+    ],
+    never_changes: [
+      ([digger], "select * from context_merge"),
+      ([digger], "select number, merged_into from context where merged_into is not null"),
+      ([supervisor, digger], "select id, name, role, token_hash::text from account"),
+    ],
+    never_sees: [([supervisor, digger], "select encode(token_hash, 'hex') from account")],
+  }
+}
+
+// This finds each route by itself, including any that's added later.
+test "no route lets a digger merge, or anyone but the director change the team" {
+  set_time_limit(5m)
+
+  // Trying the token routes would sign the test's own people out. The first scenes test those.
+  access_test.run(
+    with_server,
+    set_up_team,
+    [:shared("/*"), :untested("/accounts/:id/token")],
+    read_rows: test_db.rows,
+  )
+}
+
+test "nobody without a token can read the register" {
+  with_server(() => {
+    dig(director(), 1)
+    _ = add_bag(director(), 1)
+    lists = ["bags", "bags-beneath", "relations", "merges"].map(list => "/contexts/1/{list}")
+    for path in lists + ["/accounts", "/trenches", "/contexts", "/contexts/1", "/bags/1"] {
+      expect director().get(path).status() == 200
+      expect anonymous().get(path).status() == 401
+      expect with_token("eve", "a token that was never issued").get(path).status() == 401
+    }
+  })
+}
+
+// ## The server against a plain model
+
+const model_size = 6
+
+// Few enough that steps often meet.
+type Number = Int where 1 <= it <= model_size
+
+type Action = relate(Number, Number) | merge(Number, Number) | bag(Number, Bool) | withdraw_oldest
+type Actions = List<Action> where it.size <= 20
+
+data ModelBag { id: Int, context: Int, is_pottery: Bool }
+data ModelRelation { id: Int, above: Int, below: Int }
+
+// It makes each change on a copy, and then looks for a loop by brute force.
+data Model {
+  known_as: List<Int> = List.filled_by(model_size + 1, number => number),
+  bags: List<ModelBag> = [],
+  relations: List<ModelRelation> = [],
+}
+
+fn Model.is_directly_above(self, above: Int, below: Int) -> Bool {
+  @relations.any(relation => relation.above == above and relation.below == below)
+}
+
+fn Model.is_above(self, top: Int, bottom: Int, steps: Int = model_size) -> Bool {
+  steps > 0 and @relations.any(relation => {
+    relation.above == top
+      and (relation.below == bottom or @is_above(relation.below, bottom, steps - 1))
+  })
+}
+
+fn Model.has_loop(self) -> Bool { @known_as.any(number => @is_above(number, number)) }
+
+fn Model.has_chain(self, chain: [Int]) -> Bool {
+  List
+    .filled_by(chain.size - 1, at => @is_directly_above(chain[at], chain[at + 1]))
+    .all(is_step => is_step)
+}
+
+fn Model.relate(edit self, above: Int, below: Int, reply: Reply) {
+  if @is_directly_above(above, below) {
+    expect reply.text_at("code") == "already_recorded"
+    return
+  }
+
+  var changed = copy self
+  changed.relations.push(ModelRelation { id: 0, above, below })
+  if changed.has_loop() {
+    chain = loop_in(reply)
+    expect chain[..2] == [above, below] and chain.last() == above and changed.has_chain(chain)
+  } else {
+    @relations.push(ModelRelation { id: reply.int_at("id"), above, below })
+  }
+}
+
+fn Model.merge(edit self, kept: Int, absorbed: Int, reply: Reply) {
+  if kept == absorbed {
+    expect reply.text_at("code") == "same_context"
+    return
+  }
+
+  var changed = copy self
+  for edit number in changed.known_as {
+    if number == absorbed { number = kept }
+  }
+
+  for edit bag in changed.bags {
+    if bag.context == absorbed { bag.context = kept }
+  }
+
+  for edit relation in changed.relations {
+    if relation.above == absorbed { relation.above = kept }
+    if relation.below == absorbed { relation.below = kept }
+  }
+
+  if changed.has_loop() {
+    chain = loop_in(reply)
+    expect [chain[0], chain[chain.size - 1]].sorted() == [kept, absorbed].sorted()
+    expect @has_chain(chain)
+  } else {
+    expect reply.status() == 201
+    self = changed
+  }
+}
+
+fn Model.expect_same_as(self, client: TestClient) {
+  for number in 1..=model_size {
+    context = @known_as[number]
+    expect bags_in(client, number) == @bags.filter(bag => bag.context == context).map(bag => bag.id)
+
+    pottery = @bags.filter(bag => bag.is_pottery and @is_above(context, bag.context))
+    expect pottery_beneath(client, number) == pottery.map(bag => bag.id)
+
+    own = @relations.filter(relation => relation.above == context or relation.below == context)
+    expect relations_of(client, number) == own.map(relation => (relation.above, relation.below))
+  }
+}
+
+test "the server agrees with a plain model" (actions: Actions) {
+  set_time_limit(5m)
+  with_server(() => {
+    client = director()
+    dig(client, model_size)
+    var model = Model {}
+    for context in 1..=model_size {
+      model.bags.push(ModelBag {
+        id: add_bag(client, context).int_at("id"),
+        context,
+        is_pottery: true,
+      })
+    }
+
+    for action in actions {
+      match action {
+        :relate(above, below) => {
+          model.relate(model.known_as[above], model.known_as[below], relate(client, above, below))
+        }
+        :merge(keep, absorb) => {
+          model.merge(model.known_as[keep], model.known_as[absorb], merge(client, keep, absorb))
+        }
+        :bag(number, is_pottery) => {
+          id = add_bag(client, number, if is_pottery { "pottery" } else { "bone" }).int_at("id")
+          model.bags.push(ModelBag { id, context: model.known_as[number], is_pottery })
+        }
+        :withdraw_oldest => if not model.relations.is_empty() {
+          expect client.delete("/relations/{model.relations.remove(0).id}").status() == 204
+        }
+      }
+    }
+
+    model.expect_same_as(client)
   })
 }
