@@ -1,0 +1,69 @@
+"""Starts the built program on the script's empty database, and calls it."""
+import contextlib
+import json
+import os
+import secrets
+import subprocess
+import time
+import urllib.error
+import urllib.request
+
+DIRECTOR = secrets.token_hex(16)
+
+
+class Server:
+    def __init__(self, port):
+        self.url = f"http://127.0.0.1:{port}"
+
+    def call(self, method, path, body=None, token=DIRECTOR):
+        """Returns the reply's status and its JSON."""
+        request = urllib.request.Request(
+            self.url + path,
+            method=method,
+            data=None if body is None else json.dumps(body).encode(),
+            headers={"authorization": f"Bearer {token}", "content-type": "application/json"},
+        )
+        try:
+            reply = urllib.request.urlopen(request, timeout=60)
+        except urllib.error.HTTPError as refusal:
+            reply = refusal
+        with reply:
+            return reply.status, json.loads(reply.read() or "null")
+
+    def expect(self, status, method, path, body=None):
+        got, reply = self.call(method, path, body)
+        assert got == status, (method, path, got, str(reply)[:300])
+        return reply
+
+    def wait_until_ready(self):
+        for _ in range(300):
+            with contextlib.suppress(OSError):
+                return urllib.request.urlopen(self.url + "/healthz", timeout=5).close()
+            time.sleep(0.1)
+        raise SystemExit("the server didn't start")
+
+
+@contextlib.contextmanager
+def serving(copy=0):
+    port = int(os.environ["PORT"]) + copy
+    settings = dict(os.environ, PORT=str(port), ADMIN_TOKEN=DIRECTOR)
+    with open(f"server{copy}.log", "w+") as log:
+        process = subprocess.Popen([os.environ["PROGRAM"]], env=settings, stdout=log, stderr=log)
+        try:
+            server = Server(port)
+            server.wait_until_ready()
+            yield server
+        except BaseException:
+            log.seek(0)
+            print(*[line for line in log if "audit:" not in line][-20:], sep="")
+            raise
+        finally:
+            process.terminate()
+            process.wait()
+
+
+def sql(statements):
+    """Returns the rows of the last statement, as tuples of integers."""
+    command = ["psql", os.environ["DATABASE_URL"], "-XAtq", "-v", "ON_ERROR_STOP=1", "-c", statements]
+    lines = subprocess.run(command, check=True, stdout=subprocess.PIPE, text=True).stdout.split()
+    return [tuple(map(int, line.split("|"))) for line in lines]
