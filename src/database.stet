@@ -65,6 +65,9 @@ pub Migrations is db.Schema {
         """,
     ),
     // Each end of a relation follows its context as a bag does.
+    //
+    // `n_distinct` has Postgres expect two relations under each context. Otherwise, where one
+    // topsoil has most of them, it scans the whole table for each context that a walk comes to.
     db.step(
       "create_relation",
       """
@@ -81,7 +84,8 @@ pub Migrations is db.Schema {
           foreign key (recorded_below, below)
             references context (number, current_number) on update cascade);
         create index relation_by_above on relation (above, below);
-        create index relation_by_below on relation (below)
+        create index relation_by_below on relation (below);
+        alter table relation alter column above set (n_distinct = -0.5)
         """,
     ),
     db_rules.on_insert(

@@ -83,8 +83,8 @@ pub data Beneath is Row { number: Int }
 
 // Each context that's anywhere beneath one of `tops`, once.
 //
-// The next step is a subquery and not a join, so that it always uses the index. Postgres may plan a
-// join as a scan of the whole table, which it would repeat for every level.
+// The next step is a subquery and not a join, so that it uses the index. Postgres may plan a join
+// as a scan of the whole table, which it would repeat for every level.
 pub fn beneath(member: Member, tops: [Int]) -> sql.Rows<Beneath> {
   relations = access.relations(member)
   """

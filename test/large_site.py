@@ -3,22 +3,14 @@
 import os
 import sys
 import threading
-import time
 from concurrent.futures import ThreadPoolExecutor
 
 sys.dont_write_bytecode = True
 sys.path.insert(0, os.path.join(os.path.dirname(__file__), "support"))
 from register import serving, sql
 
-DEPTH = int(os.environ.get("DEPTH", 20_000))
+DEPTH = 20_000
 SPARE = DEPTH + 1
-
-
-def timed(status, method, path, body=None):
-    began = time.time()
-    reply = server.expect(status, method, path, body)
-    print(f"{time.time() - began:5.2f}s {status} {method} {path[:60]} {str(body)[:40]}", flush=True)
-    return reply
 
 
 def new_context():
@@ -62,23 +54,23 @@ with serving() as server:
     # First as Postgres plans for tables that it hasn't measured yet, and then for those it has.
     for spare in [SPARE, SPARE + 1]:
         path = "/contexts/1/bags-beneath?material=pottery"
-        page = timed(200, "GET", path)
+        page = server.timed(200, "GET", path)
         assert [bag["context"] for bag in page["items"]] == list(range(2, 1002))
-        page = timed(200, "GET", f"{path}&after={page['next']}")
+        page = server.timed(200, "GET", f"{path}&after={page['next']}")
         assert [bag["context"] for bag in page["items"]] == list(range(1002, 2002))
-        page = timed(200, "GET", f"/contexts/{DEPTH - 1}/bags-beneath?material=pottery")
+        page = server.timed(200, "GET", f"/contexts/{DEPTH - 1}/bags-beneath?material=pottery")
         assert [bag["context"] for bag in page["items"]] == [DEPTH]
 
-        chain = timed(409, "POST", "/relations", {"above": DEPTH, "below": 1})["chain"]
+        chain = server.timed(409, "POST", "/relations", {"above": DEPTH, "below": 1})["chain"]
         assert chain[:2] == [DEPTH, 1] and chain[-1] == DEPTH and len(chain) == DEPTH // 2 + 2
-        chain = timed(409, "POST", "/merges", {"keep": DEPTH, "absorb": 1})["chain"]
+        chain = server.timed(409, "POST", "/merges", {"keep": DEPTH, "absorb": 1})["chain"]
         assert chain[0] == 1 and chain[-1] == DEPTH and len(chain) == DEPTH // 2 + 1
 
-        timed(201, "POST", "/relations", {"above": spare, "below": 2})
-        timed(201, "POST", "/merges", {"keep": 1, "absorb": spare})
-        assert len(timed(200, "GET", f"/contexts/{spare}/bags")["items"]) == 2
-        timed(200, "GET", f"/contexts/{spare}/relations")
-        timed(200, "GET", f"/contexts/{spare}/merges")
+        server.timed(201, "POST", "/relations", {"above": spare, "below": 2})
+        server.timed(201, "POST", "/merges", {"keep": 1, "absorb": spare})
+        assert len(server.timed(200, "GET", f"/contexts/{spare}/bags")["items"]) == 2
+        server.timed(200, "GET", f"/contexts/{spare}/relations")
+        server.timed(200, "GET", f"/contexts/{spare}/merges")
         sql("analyze context, bag, relation")
 
     # A merge at the top reads all that these diggers write, and still has to get its turn.
@@ -87,8 +79,8 @@ with serving() as server:
         diggers = [pool.submit(dig_down, stop) for _ in range(4)]
         try:
             for _ in range(3):
-                timed(201, "POST", "/relations", {"above": new_context(), "below": 1})
-                timed(201, "POST", "/merges", {"keep": new_context(), "absorb": 1})
+                server.timed(201, "POST", "/relations", {"above": new_context(), "below": 1})
+                server.timed(201, "POST", "/merges", {"keep": new_context(), "absorb": 1})
         finally:
             stop.set()
         for digger in diggers:
@@ -96,6 +88,6 @@ with serving() as server:
 
     # The longest text, in characters that take the most room in JSON.
     longest = "\U0001f3fa" * 4000
-    timed(201, "POST", "/bags", {"context": 1, "material": "pottery", "description": longest})
+    server.timed(201, "POST", "/bags", {"context": 1, "material": "pottery", "description": longest})
     sql("update bag set description = repeat(chr(127994), 4000) where id <= 1000")
-    assert len(timed(200, "GET", "/contexts/1/bags-beneath")["items"]) == 1000
+    assert len(server.timed(200, "GET", "/contexts/1/bags-beneath")["items"]) == 1000

@@ -35,6 +35,12 @@ class Server:
         assert got == status, (method, path, got, str(reply)[:300])
         return reply
 
+    def timed(self, status, method, path, body=None):
+        began = time.time()
+        reply = self.expect(status, method, path, body)
+        print(f"{time.time() - began:5.2f}s {status} {method} {path[:60]} {str(body)[:40]}")
+        return reply
+
     def wait_until_ready(self):
         for _ in range(300):
             with contextlib.suppress(OSError):
