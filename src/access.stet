@@ -22,8 +22,11 @@ pub Role is Row
 // Anyone on the team.
 pub type Member = http.SignedIn<Text>
 
+const supervisor_rank = 1
+expect supervisor_rank == Int(Role.supervisor)
+
 // A supervisor, or the director.
-pub type Supervisor = verbs.HasRole<Text, 1>
+pub type Supervisor = verbs.HasRole<Text, supervisor_rank>
 
 pub type Director = http.Staff<Text>
 
@@ -54,7 +57,7 @@ pub fn account_id(member: Member) -> Int {
 
 // A record is corrected by whoever made it, or by a supervisor.
 pub fn check_may_correct(member: Member, recorded_by: Int) {
-  if member.role < Int(Role.supervisor) and account_id(member) != recorded_by {
+  if member.role < supervisor_rank and account_id(member) != recorded_by {
     fail error.forbidden("only a supervisor can correct someone else's record")
   }
 }

@@ -1,6 +1,8 @@
 // The register of an archaeological dig, as an HTTP API on Postgres. Any number of copies can share
-// the database. database.stet has the tables, access.stet says who may do what, and each other
-// module has the routes for one kind of record.
+// the database. NOTES.md lists the rules that must always hold.
+//
+// database.stet has the tables, access.stet says who may do what, and matrix.stet finds loops. Each
+// kind of record has a module for its routes.
 
 import cores
 import keys
@@ -15,9 +17,27 @@ import ./bags
 import ./contexts
 import ./database
 import ./loops
+import ./matrix { has_loop, merged }
 import ./merges
 import ./relations
 import ./trenches
+
+// A relation is only saved if it makes no loop among the relations that the same transaction has
+// read from its lower end down.
+claim before relations.save(_, _, relation, _) inside db.change {
+  any relations.down_from(_, _, tops) returned lower {
+    tops.has(relation.below) and (has_loop(lower) or not has_loop(lower + [relation]))
+  }
+}
+
+// The same goes for a merge, and the relations from both of its contexts down.
+claim before merges.save(_, _, kept, absorbed, _) inside db.change {
+  any relations.down_from(_, _, tops) returned lower {
+    tops.has(kept)
+      and tops.has(absorbed)
+      and (has_loop(lower) or not has_loop(merged(lower, kept, absorbed)))
+  }
+}
 
 fn add_routes(edit router: http.Router<Text>) {
   accounts.add_routes(edit router)
@@ -50,8 +70,7 @@ fn main() {
   opened.migrate<database.Migrations>()
 
   // Up to four cores serve requests. They share what's created above, and the database's
-  // connections. Each has its own copy of anything that's created inside this call
-  // (`stet doc SERVICE.cores`).
+  // connections. Each has its own copy of anything that's created inside this call.
   cores.each(config.core_count(port), _ => {
     with Db = opened {
       http.serve(

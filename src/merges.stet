@@ -46,6 +46,12 @@ fn merge(supervisor: Supervisor, edit tx: Tx, new: NewMerge) -> Created<Merge> {
     )
   }
 
+  Created(save(supervisor, edit tx, kept, absorbed, new.reason))
+}
+
+fn save(supervisor: Supervisor, edit tx: Tx, kept: Int, absorbed: Int, reason: Str) -> Merge {
+  member = supervisor.caller
+
   // This also renumbers any that were merged into `absorbed` before. The foreign keys then carry
   // over the bags and the relations.
   tx.must_change("""
@@ -53,11 +59,11 @@ fn merge(supervisor: Supervisor, edit tx: Tx, new: NewMerge) -> Created<Merge> {
     where number = {absorbed} or merged_into = {absorbed}
     """)
 
-  Created(row.required(tx.execute_one<Merge>("""
+  row.required(tx.execute_one<Merge>("""
     insert into {access.merges_to_add(supervisor)} (kept, absorbed, reason, merged_by)
-    values ({kept}, {absorbed}, {new.reason}, {access.account_id(member)})
+    values ({kept}, {absorbed}, {reason}, {access.account_id(member)})
     returning *
-    """)))
+    """))
 }
 
 // Every merge that went to make this context's layer, oldest first.

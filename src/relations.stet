@@ -48,12 +48,17 @@ fn add_relation(member: Member, edit tx: Tx, new: NewRelation) -> Created<Record
     fail loops.refusal("that would put context {relation.above} above itself", chain)
   }
 
-  Created(row.required(tx.execute_one<Record>("""
+  Created(save(member, edit tx, relation, recorded_as: new))
+}
+
+fn save(member: Member, edit tx: Tx, relation: Relation, recorded_as: NewRelation) -> Record {
+  row.required(tx.execute_one<Record>("""
     insert into {access.relations(member)} (above, below, recorded_above, recorded_below, recorded_by)
     values (
-      {relation.above}, {relation.below}, {new.above}, {new.below}, {access.account_id(member)})
+      {relation.above}, {relation.below}, {recorded_as.above}, {recorded_as.below},
+      {access.account_id(member)})
     returning *
-    """)))
+    """))
 }
 
 fn is_recorded(member: Member, edit tx: Tx, relation: Relation) -> Bool {
