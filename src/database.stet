@@ -100,6 +100,12 @@ pub Migrations is db.Schema {
           select 1 from beneath where beneath.number = new.above)
         """,
     ),
+    // So only a new relation or a merge could make a loop.
+    db_rules.on_update(
+      "relation_keeps_its_ends",
+      "relation",
+      "new.recorded_above = old.recorded_above and new.recorded_below = old.recorded_below",
+    ),
     db.step(
       "create_merge",
       """

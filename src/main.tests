@@ -269,6 +269,8 @@ test "the database itself refuses a loop" {
     dig(director(), 3)
     relate_all(director(), [(1, 2), (2, 3)])
     expect refusal_of_relation(3, 1).contains("new_relation_makes_no_loop")
+    moved = refusal_of("update relation set below = 1, recorded_below = 1 where above = 2")
+    expect moved.contains("relation_keeps_its_ends")
     expect refusal_of_relation(1, 3) == "it was saved"
   })
 }
