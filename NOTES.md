@@ -16,3 +16,17 @@ The spec is silent on these. Each has the answer that the program gives today.
 4. A merge that would make a loop changes nothing, and shows a chain that's really in the register.
 5. Only a supervisor can merge, and nobody without a token can read or write the register.
 6. Asking for the pottery beneath a context gives every such bag once, however far down and in whichever trench, and no other bag.
+
+## Other rules
+- The register gives out context numbers, across the whole site. A number is never used again, and one may be skipped.
+- Trenches, contexts, bags and accounts are never deleted. A withdrawn relation is, and a correction keeps no copy of what it replaced.
+- A trench's name is unique, by its exact spelling. A context stays in the trench that it was recorded in, even once it's merged with one in another.
+- Lists of contexts include those that were merged away.
+- A name has 1 to 100 characters and isn't blank. A description or a reason has up to 4,000.
+- Recording a relation that's already there gets 409 `already_recorded`. One that only follows from others is accepted.
+- If both contexts of a merge had a relation with a third, both records stay. The two layers are related until both are withdrawn.
+- Merging a context with itself, or with one that it has already been merged with, gets 409 `same_context`.
+- A loop's chain is one of the shortest, and has the contexts' current numbers.
+- A request that names a trench, a context or a bag that doesn't exist gets 404, even if that's in its body.
+- Each page of a list shows the register as it is then, so a change between two pages may be missed.
+- There's one director, who signs in by ADMIN_TOKEN alone. An account's role doesn't change.
