@@ -56,7 +56,6 @@ pub fn loop_from_relating(relations: [Relation], new: Relation) -> List<Int>? {
     return none
   }
 
-  proof closes_loop(relations, new, chain)
   [new.above] + chain
 }
 
@@ -87,10 +86,7 @@ fn chain_down(relations: [Relation], top: Int, bottom: Int) -> List<Int>? {
   claim if result is none { has_no_chain(relations, top, bottom) }
 
   next_down = ways_down_to(relations, bottom)
-  if not next_down.has(top) {
-    proof no_way_down(relations, next_down, top, bottom)
-    return none
-  }
+  if not next_down.has(top) { return none }
 
   var chain: List<Int> = [top], context = top
   while context != bottom {
@@ -113,8 +109,6 @@ fn ways_down_to(relations: [Relation], bottom: Int) -> Map<Int, Int> {
   var next_down = Map<Int, Int>(), found: List<Int> = [bottom], done = 0
   next_down[bottom] = bottom
   while done < found.size {
-    invariant 0 <= done <= found.size and next_down.has(bottom)
-    invariant are_steps_down(relations, next_down, bottom)
     invariant every context: Int { next_down.has(context) == found.has(context) }
     invariant every relation in relations {
       if found[..done].has(relation.below) { next_down.has(relation.above) }
@@ -123,13 +117,7 @@ fn ways_down_to(relations: [Relation], bottom: Int) -> Map<Int, Int> {
     below = found[done]
     if uppers.get(below) is some(contexts) {
       for at, above in contexts {
-        invariant done < found.size and found[done] == below and next_down.has(bottom)
-        invariant are_steps_down(relations, next_down, bottom)
         invariant every context: Int { next_down.has(context) == found.has(context) }
-        invariant every relation in relations {
-          if found[..done].has(relation.below) { next_down.has(relation.above) }
-        }
-
         invariant every earlier in contexts[..at] { next_down.has(earlier) }
 
         if not next_down.has(above) {

@@ -5,7 +5,8 @@ spec fn has_no_chain(relations: [Relation], top: Int, bottom: Int) -> Bool {
   every chain: Chain { not leads_down(relations, chain.contexts, top, bottom) }
 }
 
-// Whatever lies directly above one of the map's contexts is in it too.
+// Whatever lies directly above one of the map's contexts is in it too. So a chain that ends inside
+// the map begins inside it.
 spec fn has_all_above(relations: [Relation], next_down: Map<Int, Int>) -> Bool {
   every relation in relations {
     if next_down.has(relation.below) { next_down.has(relation.above) }
@@ -18,47 +19,13 @@ spec fn are_steps_down(relations: [Relation], next_down: Map<Int, Int>, bottom: 
   }
 }
 
-// A chain that ends inside such a map begins inside it.
-proof fn begins_inside(
-  relations: [Relation],
-  next_down: Map<Int, Int>,
-  chain: [Int],
-  top: Int,
-  bottom: Int,
-) {
-  require has_all_above(relations, next_down) and next_down.has(bottom)
-  require leads_down(relations, chain, top, bottom)
-  claim next_down.has(top)
-  decreases chain.size
-
-  if chain.size > 1 {
-    begins_inside(relations, next_down, chain[1..], chain[1], bottom)
-  }
-}
-
-proof fn no_way_down(relations: [Relation], next_down: Map<Int, Int>, top: Int, bottom: Int) {
-  require has_all_above(relations, next_down) and next_down.has(bottom) and not next_down.has(top)
-  claim has_no_chain(relations, top, bottom)
-
-  prove every chain: Chain {
-    if leads_down(relations, chain.contexts, top, bottom) { next_down.has(top) }
-  } by {
-    begins_inside(relations, next_down, chain.contexts, top, bottom)
-  }
-}
-
-// ## Adding a relation
-
-proof fn closes_loop(relations: [Relation], new: Relation, chain: [Int]) {
-  require leads_down(relations, chain, new.below, new.above)
-  claim is_loop(relations + [new], [new.above] + chain)
-}
-
 // Going round a loop from another of its contexts gives a loop.
 proof fn loop_from(relations: [Relation], chain: [Int], start: Int) {
   require is_loop(relations, chain) and 0 <= start < chain.size
   claim is_loop(relations, chain[start..] + chain[1..start + 1])
 }
+
+// ## Adding a relation
 
 // A chain that begins at the new relation's lower end never gets round to using it.
 proof fn never_uses_new(relations: [Relation], new: Relation, chain: [Int], bottom: Int) {
@@ -70,7 +37,6 @@ proof fn never_uses_new(relations: [Relation], new: Relation, chain: [Int], bott
   if chain.size > 1 {
     before = chain[..chain.size - 1]
     never_uses_new(relations, new, before, chain[chain.size - 2])
-    prove not leads_down(relations, Chain { contexts: before }.contexts, new.below, new.above)
   }
 }
 
@@ -80,11 +46,10 @@ proof fn loop_was_there(relations: [Relation], new: Relation, chain: [Int]) {
 
   if chain.find(new.below) is some(start) {
     turned = chain[start..] + chain[1..start + 1]
+
+    // A loop through the new relation's lower end may as well begin there.
     loop_from(relations + [new], chain, start)
     never_uses_new(relations, new, turned, new.below)
-    is_witness(relations, Chain { contexts: turned })
-  } else {
-    is_witness(relations, Chain { contexts: chain })
   }
 }
 
@@ -148,7 +113,6 @@ proof fn never_comes_back(
   decreases chain.size
 
   (before, previous) = (chain[..chain.size - 1], chain[chain.size - 2])
-  prove is_directly_above(merged(relations, kept, absorbed), previous, bottom)
   if relations.first_where(
     relation => (if relation.above == absorbed { kept } else { relation.above }) == previous
       and (if relation.below == absorbed { kept } else { relation.below }) == bottom
@@ -172,6 +136,7 @@ proof fn no_loop_after_merge(relations: [Relation], kept: Int, absorbed: Int, ch
 
   if is_loop(merged(relations, kept, absorbed), chain) {
     if chain.find(kept) is some(start) {
+      // A loop through the merged context may as well begin there.
       loop_from(merged(relations, kept, absorbed), chain, start)
       never_comes_back(relations, kept, absorbed, chain[start..] + chain[1..start + 1], kept)
     } else {
