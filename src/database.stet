@@ -147,5 +147,14 @@ pub Migrations is db.Schema {
         exists (select 1 from account where id = new.merged_by and role in ('supervisor', 'director'))
         """,
     ),
+    // The steps from here on only refuse what no build ever wrote, so an older one may ignore them.
+    //
+    // Only a relation may be deleted. The foreign keys alone would let go of any row that nothing
+    // refers to, such as a bag.
+    db_rules.on_delete("account_is_never_deleted", "account", "false").ignorable(),
+    db_rules.on_delete("trench_is_never_deleted", "trench", "false").ignorable(),
+    db_rules.on_delete("context_is_never_deleted", "context", "false").ignorable(),
+    db_rules.on_delete("bag_is_never_deleted", "bag", "false").ignorable(),
+    db_rules.on_delete("merge_is_never_deleted", "context_merge", "false").ignorable(),
   ]
 }

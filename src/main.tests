@@ -524,6 +524,32 @@ test "a context's description can be corrected, and nothing else about it" {
   })
 }
 
+// ## What the database keeps, whichever route writes to it
+
+test "the database itself refuses to delete anything but a relation" {
+  with_server(() => {
+    dig(director(), 4)
+    _ = join("ann")
+    _ = add_trench(director(), "Unopened")
+    _ = add_bag(director(), 1)
+    relate_all(director(), [(1, 3)])
+    expect merge(director(), 1, 2).status() == 201
+
+    // Nothing refers to these rows, so no foreign key holds them.
+    expect refusal_of("delete from account where id = 2").contains("account_is_never_deleted")
+    expect refusal_of("delete from trench where id = 3").contains("trench_is_never_deleted")
+    expect refusal_of("delete from context where number = 4").contains("context_is_never_deleted")
+    expect refusal_of("delete from bag").contains("bag_is_never_deleted")
+    expect refusal_of("delete from context_merge").contains("merge_is_never_deleted")
+
+    // The rules refuse a `truncate` too, though not by name.
+    expect refusal_of("truncate bag") == "it failed"
+    expect refusal_of("truncate context_merge") == "it failed"
+    expect bags_in(director(), 1) == [1]
+    expect refusal_of("delete from relation") == "it was saved"
+  })
+}
+
 // ## Every route
 
 fn set_up_team(name: Str) -> Customer {
