@@ -156,5 +156,22 @@ pub Migrations is db.Schema {
     db_rules.on_delete("context_is_never_deleted", "context", "false").ignorable(),
     db_rules.on_delete("bag_is_never_deleted", "bag", "false").ignorable(),
     db_rules.on_delete("merge_is_never_deleted", "context_merge", "false").ignorable(),
+    // With `merge_is_in_the_history`, these make the history a true and full account of the merges.
+    db_rules.on_update("merge_is_never_rewritten", "context_merge", "false").ignorable(),
+    db_rules.on_insert(
+      "merge_in_the_history_was_made",
+      "context_merge",
+      """
+        (select merged_into from context where number = new.absorbed)
+          = (select current_number from context where number = new.kept)
+        """,
+    ).ignorable(),
+    db_rules.on_insert("new_context_is_not_merged", "context", "new.merged_into is null")
+      .ignorable(),
+    db_rules.on_update(
+      "merged_context_stays_merged",
+      "context",
+      "old.merged_into is null or new.merged_into is not null",
+    ).ignorable(),
   ]
 }

@@ -550,6 +550,36 @@ test "the database itself refuses to delete anything but a relation" {
   })
 }
 
+test "the database itself keeps the history of merges true" {
+  with_server(() => {
+    dig(director(), 4)
+    expect merge(director(), 1, 2).status() == 201
+    before = stored_rows()
+
+    rewritten = refusal_of("update context_merge set reason = 'A whim'")
+    expect rewritten.contains("merge_is_never_rewritten")
+
+    invented = refusal_of(
+      "insert into context_merge (kept, absorbed, reason, merged_by) values (3, 4, '', 1)"
+    )
+    expect invented.contains("merge_in_the_history_was_made")
+
+    unrecorded = refusal_of(
+      "insert into context (trench, description, recorded_by, merged_into) values (1, '', 1, 3)"
+    )
+    expect unrecorded.contains("new_context_is_not_merged")
+
+    // This has a row in the history, but would make the first merge's row false.
+    reversed = refusal_of("""
+      with renumbered as (
+        update context set merged_into = case when number = 1 then 2 end where number in (1, 2))
+      insert into context_merge (kept, absorbed, reason, merged_by) values (2, 1, '', 1)
+      """)
+    expect reversed.contains("merged_context_stays_merged")
+    expect stored_rows() == before
+  })
+}
+
 // ## Every route
 
 fn set_up_team(name: Str) -> Customer {
