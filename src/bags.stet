@@ -20,8 +20,9 @@ pub fn add_routes(edit router: http.Router<Text>) {
   router.query("GET /contexts/:number/bags-beneath", list_bags_beneath)
 }
 
-// The list is fixed, so that a search for pottery can't miss a bag that's labeled "Pot".
-type Material =
+// The list is fixed, so that a search for pottery can't miss a bag that's labeled "Pot". The
+// database has it too, so a new case needs a migration.
+pub type Material =
   | pottery
   | bone
   | shell

@@ -173,5 +173,50 @@ pub Migrations is db.Schema {
       "context",
       "old.merged_into is null or new.merged_into is not null",
     ).ignorable(),
+    // A record's maker may correct it, so changing who made it would hand over that right.
+    db_rules.on_update(
+      "context_keeps_its_origin",
+      "context",
+      """
+        (new.number, new.trench, new.recorded_by, new.recorded_at)
+          = (old.number, old.trench, old.recorded_by, old.recorded_at)
+        """,
+    ).ignorable(),
+    db_rules.on_update(
+      "bag_keeps_its_origin",
+      "bag",
+      "(new.id, new.recorded_by, new.recorded_at) = (old.id, old.recorded_by, old.recorded_at)",
+    ).ignorable(),
+    db_rules.on_update(
+      "relation_keeps_its_origin",
+      "relation",
+      "(new.id, new.recorded_by, new.recorded_at) = (old.id, old.recorded_by, old.recorded_at)",
+    ).ignorable(),
+    db_rules.on_update(
+      "account_keeps_its_role",
+      "account",
+      "(new.id, new.role) = (old.id, old.role)",
+    ).ignorable(),
+    // Signing in trusts a stored token's role, so none may be a director's.
+    db.step(
+      "director_has_no_stored_token",
+      """
+        alter table account add constraint one_director_with_no_token
+          check (role <> 'director' or (id = 1 and token_hash is null))
+        """,
+    ).ignorable(),
+    // These are the cases of `bags.Material`. A search for pottery would miss any other spelling.
+    db.step(
+      "add_bag_material_check",
+      """
+        alter table bag add constraint bag_has_a_known_material check (material in (
+          'pottery', 'bone', 'shell', 'flint', 'stone', 'metal', 'glass', 'building_material',
+          'organic', 'other')) not valid
+        """,
+    ).ignorable(),
+    db.step(
+      "validate_bag_material_check",
+      "alter table bag validate constraint bag_has_a_known_material",
+    ).ignorable(),
   ]
 }

@@ -580,6 +580,71 @@ test "the database itself keeps the history of merges true" {
   })
 }
 
+test "the database itself keeps where a record was made, when and by whom" {
+  with_server(() => {
+    ann = join("ann")
+    dig(ann, 2)
+    _ = add_bag(ann, 1)
+    relate_all(ann, [(1, 2)])
+    for (rule, refusal) in [
+      ("context", refusal_of("update context set trench = 2")),
+      ("context", refusal_of("update context set recorded_by = 1")),
+      ("context", refusal_of("update context set recorded_at = '2020-01-01Z'")),
+      ("bag", refusal_of("update bag set id = 2")),
+      ("bag", refusal_of("update bag set recorded_by = 1")),
+      ("bag", refusal_of("update bag set recorded_at = '2020-01-01Z'")),
+      ("relation", refusal_of("update relation set id = 2")),
+      ("relation", refusal_of("update relation set recorded_by = 1")),
+      ("relation", refusal_of("update relation set recorded_at = '2020-01-01Z'")),
+    ] {
+      expect refusal.contains("{rule}_keeps_its_origin")
+    }
+  })
+}
+
+test "the database itself refuses a new role, or another way to be the director" {
+  with_server(() => {
+    _ = join("ann")
+    promoted = refusal_of("update account set role = 'supervisor' where id = 2")
+    expect promoted.contains("account_keeps_its_role")
+    second = refusal_of("insert into account (name, role) values ('eve', 'director')")
+    expect second.contains("one_director_with_no_token")
+    with_stored_token = refusal_of("update account set token_hash = 'guess' where id = 1")
+    expect with_stored_token.contains("one_director_with_no_token")
+  })
+}
+
+test "the database takes each material that the routes do, and refuses another" {
+  with_server(() => {
+    dig(director(), 1)
+    for material in bags.Material.all {
+      id = add_bag(director(), 1, material.name).int_at("id")
+      expect column(director().get("/contexts/1/bags?material={material.name}"), "id") == [id]
+    }
+
+    expect refusal_of("update bag set material = 'Pot'").contains("bag_has_a_known_material")
+  })
+}
+
+test "a register that was in use before these rules is kept, and gets them" {
+  first_release = database.Migrations.steps[..13]
+  old_rows: List<Sql> = [
+    "insert into trench (name) values ('North')",
+    "insert into context (trench, description, recorded_by) select 1, '', 1 from generate_series(1, 3)",
+    "insert into bag (context, recorded_in, material, description, recorded_by) values (2, 2, 'pottery', '', 1)",
+    """
+      with renumbered as (update context set merged_into = 1 where number = 2)
+      insert into context_merge (kept, absorbed, reason, merged_by) values (1, 2, '', 1)
+      """,
+  ]
+
+  test_db.run(main, first_release, inserts: old_rows, () => {
+    expect merge(director(), 3, 2).status() == 201
+    expect bags_in(director(), 3) == [1]
+    expect refusal_of("delete from bag").contains("bag_is_never_deleted")
+  })
+}
+
 // ## Every route
 
 fn set_up_team(name: Str) -> Customer {
