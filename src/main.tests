@@ -7,6 +7,7 @@ import server/access_test { Customer }
 import server/db { Schema }
 import server/scenarios { Reply, TestClient, anonymous, as_user }
 import server/test_db
+import ./model { Exchange, Model, Person, Step }
 
 with scenarios
 
@@ -305,8 +306,8 @@ test "the pottery beneath a context is listed once, however far down and in whic
 
 // ## Merges
 
-fn merge(client: TestClient, keep: Int, absorb: Int) -> Reply {
-  body = json.object().int("keep", keep).int("absorb", absorb).text("reason", "One floor").finish()
+fn merge(client: TestClient, keep: Int, absorb: Int, reason: Str = "One floor") -> Reply {
+  body = json.object().int("keep", keep).int("absorb", absorb).text("reason", reason).finish()
   client.post("/merges", body)
 }
 
@@ -702,134 +703,97 @@ test "nobody without a token can read the register" {
 
 // ## The server against a plain model
 
-const model_size = 6
-
-// Few enough that steps often meet.
-type Number = Int where 1 <= it <= model_size
-
-type Action = relate(Number, Number) | merge(Number, Number) | bag(Number, Bool) | withdraw_oldest
-type Actions = List<Action> where it.size <= 20
-
-data ModelBag { id: Int, context: Int, is_pottery: Bool }
-data ModelRelation { id: Int, above: Int, below: Int }
-
-// It makes each change on a copy, and then looks for a loop by brute force.
-data Model {
-  known_as: List<Int> = List.filled_by(model_size + 1, number => number),
-  bags: List<ModelBag> = [],
-  relations: List<ModelRelation> = [],
+// Sets up the site that a new Model stands for. Returns a client for each Person.
+fn open_site() -> List<TestClient> {
+  team = [director(), join("ann"), join("bo"), join("sue", :supervisor)]
+  dig(team[Int(Person.ann)], model.context_count)
+  team
 }
 
-fn Model.is_directly_above(self, above: Int, below: Int) -> Bool {
-  @relations.any(relation => relation.above == above and relation.below == below)
+fn send(client: TestClient, step: Step) -> Reply {
+  match step.action {
+    :relate(above, below) => relate(client, above, below)
+    :merge(keep, absorb) => merge(client, keep, absorb, reason: step.by.name)
+    :withdraw(id) => client.delete("/relations/{id}")
+    :add_bag(number, material) => {
+      body = json.object().int("context", number).text("material", material.name)
+      client.post("/bags", body.text("description", step.by.name).finish())
+    }
+    :move_bag(id, number) =>
+      client.patch("/bags/{id}", json.object().int("context", number).finish())
+    :relabel_bag(id, material) => {
+      client.patch("/bags/{id}", json.object().text("material", material.name).finish())
+    }
+    :describe(number) => {
+      client.patch("/contexts/{number}", json.object().text("description", step.by.name).finish())
+    }
+    :read(listing, number) => client.get("/contexts/{number}{path_of(listing)}")
+  }
 }
 
-fn Model.is_above(self, top: Int, bottom: Int, steps: Int = model_size) -> Bool {
-  steps > 0 and @relations.any(relation => {
-    relation.above == top
-      and (relation.below == bottom or @is_above(relation.below, bottom, steps - 1))
+table path_of(listing: model.Listing) -> Str {
+  :context         => ""
+  :bags            => "/bags"
+  :bags_beneath    => "/bags-beneath"
+  :pottery_beneath => "/bags-beneath?material=pottery"
+  :relations       => "/relations"
+  :merges          => "/merges"
+}
+
+fn outcome_of(action: model.Action, reply: Reply) -> model.Outcome {
+  match reply.status() {
+    403 => return :forbidden
+    404 => return :not_found
+    409 if reply.text_at("code") == "loop" => return :looped(loop_in(reply))
+    409 => return :conflict(reply.text_at("code"))
+    else => {}
+  }
+
+  expect reply.status() == match action {
+    :relate(_, _) | :merge(_, _) | :add_bag(_, _) => 201
+    :withdraw(_) => 204
+    else => 200
+  }
+
+  match action {
+    :relate(_, _) => :relations([json.decode<model.Relation>(reply.body)])
+    :merge(_, _) => :merges([json.decode<model.Merge>(reply.body)])
+    :withdraw(_) => :withdrawn
+    :add_bag(_, _) | :move_bag(_, _) | :relabel_bag(_, _) =>
+      :bags([json.decode<model.Bag>(reply.body)])
+    :describe(_) | :read(:context, _) => :context(json.decode<model.Context>(reply.body))
+    :read(:relations, _) => :relations(json.decode<List<model.Relation>>(reply.json_at("items")))
+    :read(:merges, _) => :merges(json.decode<List<model.Merge>>(reply.json_at("items")))
+    :read(_, _) => :bags(json.decode<List<model.Bag>>(reply.json_at("items")))
+  }
+}
+
+fn exchange(team: [TestClient], step: Step) -> Exchange {
+  Exchange { step, outcome: outcome_of(step.action, send(team[Int(step.by)], step)) }
+}
+
+// Takes each step on both the server and the model.
+fn follow(team: [TestClient], edit register: Model, steps: [Step]) {
+  for step in steps {
+    taken = exchange(team, step)
+    expect register.accepts(taken)
+  }
+}
+
+// The diggers take turns, so each has bags that the other may not correct.
+fn a_bag_in_each_context() -> List<Step> {
+  List.filled_by(model.context_count, at => Step {
+    by: if at % 2 == 0 { :ann } else { :bo },
+    action: :add_bag(at + 1, :pottery),
   })
 }
 
-fn Model.has_loop(self) -> Bool { @known_as.any(number => @is_above(number, number)) }
+type Steps = List<Step> where it.size <= 40
 
-fn Model.has_chain(self, chain: [Int]) -> Bool {
-  List
-    .filled_by(chain.size - 1, at => @is_directly_above(chain[at], chain[at + 1]))
-    .all(is_step => is_step)
-}
-
-fn Model.relate(edit self, above: Int, below: Int, reply: Reply) {
-  if @is_directly_above(above, below) {
-    expect reply.text_at("code") == "already_recorded"
-    return
-  }
-
-  var changed = copy self
-  changed.relations.push(ModelRelation { id: 0, above, below })
-  if changed.has_loop() {
-    chain = loop_in(reply)
-    expect chain[..2] == [above, below] and chain.last() == above and changed.has_chain(chain)
-  } else {
-    @relations.push(ModelRelation { id: reply.int_at("id"), above, below })
-  }
-}
-
-fn Model.merge(edit self, kept: Int, absorbed: Int, reply: Reply) {
-  if kept == absorbed {
-    expect reply.text_at("code") == "same_context"
-    return
-  }
-
-  var changed = copy self
-  for edit number in changed.known_as {
-    if number == absorbed { number = kept }
-  }
-
-  for edit bag in changed.bags {
-    if bag.context == absorbed { bag.context = kept }
-  }
-
-  for edit relation in changed.relations {
-    if relation.above == absorbed { relation.above = kept }
-    if relation.below == absorbed { relation.below = kept }
-  }
-
-  if changed.has_loop() {
-    chain = loop_in(reply)
-    expect [chain[0], chain[chain.size - 1]].sorted() == [kept, absorbed].sorted()
-    expect @has_chain(chain)
-  } else {
-    expect reply.status() == 201
-    self = changed
-  }
-}
-
-fn Model.expect_same_as(self, client: TestClient) {
-  for number in 1..=model_size {
-    context = @known_as[number]
-    expect bags_in(client, number) == @bags.filter(bag => bag.context == context).map(bag => bag.id)
-
-    pottery = @bags.filter(bag => bag.is_pottery and @is_above(context, bag.context))
-    expect pottery_beneath(client, number) == pottery.map(bag => bag.id)
-
-    own = @relations.filter(relation => relation.above == context or relation.below == context)
-    expect relations_of(client, number) == own.map(relation => (relation.above, relation.below))
-  }
-}
-
-test "the server agrees with a plain model" (actions: Actions) {
+test "the server agrees with a plain model" (steps: Steps) {
   set_time_limit(5m)
   with_server(() => {
-    client = director()
-    dig(client, model_size)
-    var model = Model {}
-    for context in 1..=model_size {
-      model.bags.push(ModelBag {
-        id: add_bag(client, context).int_at("id"),
-        context,
-        is_pottery: true,
-      })
-    }
-
-    for action in actions {
-      match action {
-        :relate(above, below) => {
-          model.relate(model.known_as[above], model.known_as[below], relate(client, above, below))
-        }
-        :merge(keep, absorb) => {
-          model.merge(model.known_as[keep], model.known_as[absorb], merge(client, keep, absorb))
-        }
-        :bag(number, is_pottery) => {
-          id = add_bag(client, number, if is_pottery { "pottery" } else { "bone" }).int_at("id")
-          model.bags.push(ModelBag { id, context: model.known_as[number], is_pottery })
-        }
-        :withdraw_oldest => if not model.relations.is_empty() {
-          expect client.delete("/relations/{model.relations.remove(0).id}").status() == 204
-        }
-      }
-    }
-
-    model.expect_same_as(client)
+    var register = Model()
+    follow(open_site(), edit register, a_bag_in_each_context() + steps + model.every_read())
   })
 }

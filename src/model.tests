@@ -1,0 +1,258 @@
+// A plain model of the register, which main.tests compares the server with. It's written from
+// SPEC.md, NOTES.md and README.md, and shares no code with the server. It makes each change on a
+// copy, and then looks for a loop by brute force.
+import json { Json }
+
+// ## Requests
+
+pub const context_count = 6
+
+// Few enough that steps often meet.
+pub type Number = Int where 1 <= it <= context_count
+
+// A bag's or a relation's id, which may not have been given out yet.
+pub type RecordId = Int where 1 <= it <= 8
+
+pub table Person | id: Int | is_supervisor: Bool {
+  director       | 1       | true
+  ann            | 2       | false
+  bo             | 3       | false
+  sue            | 4       | true
+}
+
+pub type Material = pottery | bone
+pub Material is Json
+
+pub type Listing = context | bags | bags_beneath | pottery_beneath | relations | merges
+
+pub type Action =
+  | relate(above: Number, below: Number)
+  | merge(keep: Number, absorb: Number)
+  | withdraw(relation: RecordId)
+  | add_bag(Number, Material)
+  | move_bag(RecordId, Number)
+  | relabel_bag(RecordId, Material)
+  | describe(Number)
+  | read(Listing, Number)
+
+pub data Step { by: Person, action: Action }
+
+// Reads all that the routes show of every context.
+pub fn every_read() -> List<Step> {
+  var steps = List<Step>()
+  for number in 1..=context_count {
+    for listing in Listing.all { steps.push(Step { by: :bo, action: :read(listing, number) }) }
+  }
+
+  steps
+}
+
+// ## Replies
+// These have every field but the times. Whatever text a request sends is its sender's name.
+
+pub data Context is Json {
+  number: Int,
+  trench: Int,
+  description: Text,
+  recorded_by: Int,
+  merged_into: Int?,
+}
+
+pub data Bag is Json {
+  id: Int,
+  context: Int,
+  recorded_in: Int,
+  material: Material,
+  description: Text,
+  recorded_by: Int,
+}
+
+pub data Relation is Json {
+  id: Int,
+  above: Int,
+  below: Int,
+  recorded_above: Int,
+  recorded_below: Int,
+  recorded_by: Int,
+}
+
+pub data Merge is Json { id: Int, kept: Int, absorbed: Int, reason: Text, merged_by: Int }
+
+// A write's reply is a list of the one record that it saved.
+pub type Outcome =
+  | context(Context)
+  | bags(List<Bag>)
+  | relations(List<Relation>)
+  | merges(List<Merge>)
+  | withdrawn
+  | forbidden
+  | not_found
+  | conflict(code: Text)
+  | looped(chain: List<Int>)
+
+pub data Exchange { step: Step, outcome: Outcome }
+
+// ## The register
+
+// Each list is in order of its ids.
+pub data Model {
+  contexts: List<Context>,
+  bags: List<Bag> = [],
+  relations: List<Relation> = [],
+  merges: List<Merge> = [],
+}
+
+// Ann has recorded each context, and the odd ones are in the first trench.
+pub fn Model.new() -> Model {
+  Model {
+    contexts: List.filled_by(context_count, at => Context {
+      number: at + 1,
+      trench: at % 2 + 1,
+      description: "Brown silt",
+      recorded_by: Person.ann.id,
+      merged_into: none,
+    }),
+  }
+}
+
+fn Model.known_as(self, number: Int) -> Int { @contexts[number - 1].merged_into else number }
+
+fn Model.is_above(self, top: Int, bottom: Int, steps: Int = context_count) -> Bool {
+  steps > 0 and @relations.any(relation => {
+    relation.above == top
+      and (relation.below == bottom or @is_above(relation.below, bottom, steps - 1))
+  })
+}
+
+fn Model.has_loop(self) -> Bool {
+  @contexts.any(context => @is_above(context.number, context.number))
+}
+
+fn Model.is_shortest_chain(self, chain: [Int], top: Int, bottom: Int) -> Bool {
+  for at in 1..chain.size {
+    if not @is_above(chain[at - 1], chain[at], steps: 1) { return false }
+  }
+
+  chain.first() == top and chain.last() == bottom and not @is_above(top, bottom, chain.size - 2)
+}
+
+fn Person.may_correct(self, recorded_by: Int) -> Bool { @is_supervisor or @id == recorded_by }
+
+// Takes a step, and returns whether the server was right to reply as it did. The server chooses a
+// new record's id, and which of the shortest chains to show.
+pub fn Model.accepts(edit self, exchange: Exchange) -> Bool {
+  (by, outcome) = (exchange.step.by, exchange.outcome)
+  match exchange.step.action {
+    :relate(above, below) => @relate(by, above, below, outcome)
+    :merge(keep, absorb) => @merge(by, @known_as(keep), @known_as(absorb), outcome)
+    :withdraw(id) => outcome == @withdraw(by, id)
+    :add_bag(number, material) => @add_bag(by, number, material, outcome)
+    :move_bag(id, number) => {
+      context = @known_as(number)
+      outcome == @correct_bag(by, id, bag => Bag { ..bag, context, recorded_in: number })
+    }
+    :relabel_bag(id, material) => outcome == @correct_bag(by, id, bag => Bag { ..bag, material })
+    :describe(number) => outcome == @describe(by, number)
+    :read(listing, number) => outcome == @read(listing, number)
+  }
+}
+
+fn Model.relate(
+  edit self,
+  by: Person,
+  recorded_above: Int,
+  recorded_below: Int,
+  outcome: Outcome,
+) -> Bool {
+  (above, below) = (@known_as(recorded_above), @known_as(recorded_below))
+  if @is_above(above, below, steps: 1) { return outcome == :conflict("already_recorded") }
+
+  id = if outcome is :relations([saved]) { saved.id } else { 0 }
+  relation = Relation { id, above, below, recorded_above, recorded_below, recorded_by: by.id }
+  changed = Model { ..self, relations: (@relations + [relation]).sorted_by(each => each.id) }
+  if changed.has_loop() {
+    return outcome is :looped(chain)
+      and chain.get(1) == below
+      and changed.is_shortest_chain(chain, above, above)
+  }
+
+  self = changed
+  outcome == :relations([relation])
+}
+
+fn Model.merge(edit self, by: Person, kept: Int, absorbed: Int, outcome: Outcome) -> Bool {
+  if not by.is_supervisor { return outcome == :forbidden }
+  if kept == absorbed { return outcome == :conflict("same_context") }
+
+  var changed = copy self
+  for edit context in changed.contexts {
+    if @known_as(context.number) == absorbed { context.merged_into = kept }
+  }
+
+  for edit bag in changed.bags {
+    if bag.context == absorbed { bag.context = kept }
+  }
+
+  for edit relation in changed.relations {
+    if relation.above == absorbed { relation.above = kept }
+    if relation.below == absorbed { relation.below = kept }
+  }
+
+  if changed.has_loop() {
+    return outcome is :looped(chain)
+      and (@is_shortest_chain(chain, kept, absorbed) or @is_shortest_chain(chain, absorbed, kept))
+  }
+
+  id = if outcome is :merges([saved]) { saved.id } else { 0 }
+  merge = Merge { id, kept, absorbed, reason: by.name, merged_by: by.id }
+  self = Model { ..changed, merges: (@merges + [merge]).sorted_by(each => each.id) }
+  outcome == :merges([merge])
+}
+
+fn Model.withdraw(edit self, by: Person, id: Int) -> Outcome {
+  at = @relations.find_where(relation => relation.id == id) else return :not_found
+  if not by.may_correct(@relations[at].recorded_by) { return :forbidden }
+  @relations.remove(at)
+  :withdrawn
+}
+
+fn Model.add_bag(edit self, by: Person, number: Int, material: Material, outcome: Outcome) -> Bool {
+  bag = Bag {
+    id: if outcome is :bags([saved]) { saved.id } else { 0 },
+    context: @known_as(number),
+    recorded_in: number,
+    material,
+    description: by.name,
+    recorded_by: by.id,
+  }
+
+  @bags = (@bags + [bag]).sorted_by(each => each.id)
+  outcome == :bags([bag])
+}
+
+fn Model.correct_bag(edit self, by: Person, id: Int, corrected: fn(Bag) -> Bag) -> Outcome {
+  at = @bags.find_where(bag => bag.id == id) else return :not_found
+  if not by.may_correct(@bags[at].recorded_by) { return :forbidden }
+  @bags[at] = corrected(@bags[at])
+  :bags([@bags[at]])
+}
+
+fn Model.describe(edit self, by: Person, number: Int) -> Outcome {
+  edit context = @contexts[number - 1]
+  if not by.may_correct(context.recorded_by) { return :forbidden }
+  context.description = by.name
+  :context(context)
+}
+
+fn Model.read(self, listing: Listing, number: Int) -> Outcome {
+  layer = @known_as(number)
+  beneath = @bags.filter(bag => @is_above(layer, bag.context))
+  match listing {
+    :context => :context(@contexts[number - 1])
+    :bags => :bags(@bags.filter(bag => bag.context == layer))
+    :bags_beneath => :bags(beneath)
+    :pottery_beneath => :bags(beneath.filter(bag => bag.material == :pottery))
+    :relations => :relations(@relations.filter(each => each.above == layer or each.below == layer))
+    :merges => :merges(@merges.filter(merge => @known_as(merge.kept) == layer))
+  }
+}
