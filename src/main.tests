@@ -797,3 +797,105 @@ test "the server agrees with a plain model" (steps: Steps) {
     follow(open_site(), edit register, a_bag_in_each_context() + steps + model.every_read())
   })
 }
+
+// ## Races against the model
+// Whatever two people send at once, the replies and the register have to be as if one went first.
+
+// Context 1 lies on 2, and 3 on 4. Each context has a bag, and 6 has been merged into 3.
+fn open_busy_site() -> (List<TestClient>, Model) {
+  team = open_site()
+  var register = Model()
+  relations =
+    [(1, 2), (3, 4)].map(((above, below)) => Step { by: :ann, action: :relate(above, below) })
+
+  merge = Step { by: :sue, action: :merge(3, 6) }
+  follow(team, edit register, a_bag_in_each_context() + relations + [merge])
+  (team, register)
+}
+
+fn expect_one_at_a_time(team: [TestClient], before: Model, racing: [Exchange]) {
+  after = model.every_read().map(step => exchange(team, step))
+  expect before.explains(racing, after)
+}
+
+// As in `race`, each step is sent under faults, and then again with the same key.
+fn race_under_faults(steps: [Step]) {
+  with_server(() => {
+    (team, register) = open_busy_site()
+    clients = List.filled_by(steps.size, i => keyed(team[Int(steps[i].by)], "key {i}"))
+    _ = simulate(() => tasks.map_index(steps.size, i => send(clients[i], steps[i])))
+    racing = List.filled_by(steps.size, i => Exchange {
+      step: steps[i],
+      outcome: outcome_of(steps[i].action, send(clients[i], steps[i])),
+    })
+
+    expect_one_at_a_time(team, register, racing)
+  })
+}
+
+test "a bag that's moved into a context as it's merged away ends up in the one that's kept" {
+  set_time_limit(5m)
+  race_under_faults([
+    Step { by: :sue, action: :merge(1, 3) },
+    Step { by: :ann, action: :move_bag(5, 6) },
+  ])
+}
+
+test "a relation that's withdrawn during a merge stays withdrawn" {
+  set_time_limit(5m)
+  race_under_faults([
+    Step { by: :sue, action: :merge(1, 3) },
+    Step { by: :ann, action: :withdraw(2) },
+  ])
+}
+
+test "two merges that absorb the same context leave one layer" {
+  set_time_limit(5m)
+  race_under_faults([
+    Step { by: :sue, action: :merge(1, 3) },
+    Step { by: :director, action: :merge(5, 3) },
+  ])
+}
+
+// Each of these meets the merge of context 3 into 1.
+const rivals_of_a_merge: List<model.Action> = [
+  :move_bag(3, 5),  // out of the context that's absorbed
+  :move_bag(5, 3),  // into it
+  :move_bag(3, 1),  // into the one that's kept
+  :relabel_bag(6, :bone),
+  :add_bag(6, :bone),
+  :describe(3),
+  :withdraw(1),   // from the context that's kept
+  :withdraw(2),   // from the one that's absorbed
+  :relate(3, 2),  // which the merge makes a repeat
+  :relate(4, 1),  // which makes a loop with the merge
+  :relate(1, 6),  // which joins the two
+  :merge(1, 3),
+  :merge(3, 1),
+  :merge(1, 6),
+  :merge(2, 3),  // which makes a loop with the merge
+  :merge(5, 3),
+  :merge(3, 5),
+  :merge(1, 5),
+  :merge(5, 1),
+  :read(:pottery_beneath, 3),
+  :read(:merges, 6),
+  :read(:relations, 3),
+  :read(:bags, 3),
+]
+
+fn race_in_any_order(steps: [Step]) {
+  with_server(() => {
+    (team, register) = open_busy_site()
+    racing = simulate(only: [], () => tasks.map(steps, step => exchange(team, step)))
+    expect_one_at_a_time(team, register, racing)
+  })
+}
+
+test "a merge and anything that touches its contexts happen one at a time" {
+  set_time_limit(5m)
+  race_in_any_order([
+    Step { by: :sue, action: :merge(1, 3) },
+    Step { by: :director, action: each(rivals_of_a_merge) },
+  ])
+}

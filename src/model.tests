@@ -256,3 +256,18 @@ fn Model.read(self, listing: Listing, number: Int) -> Outcome {
     :merges => :merges(@merges.filter(merge => @known_as(merge.kept) == layer))
   }
 }
+
+// Whether the `racing` steps could have been taken one at a time, in some order, and then `after`.
+pub fn Model.explains(self, racing: [Exchange], after: [Exchange]) -> Bool {
+  for at, first in racing {
+    var next = copy self
+    if next.accepts(first) and next.explains(racing[..at] + racing[at + 1..], after) { return true }
+  }
+
+  var last = copy self
+  for exchange in after {
+    if not last.accepts(exchange) { return false }
+  }
+
+  racing.is_empty()
+}
