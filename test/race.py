@@ -1,5 +1,5 @@
 #!/usr/bin/env python3
-"""Sixteen people relate, merge and bag the same few contexts at once, through two copies."""
+"""Sixteen people record, correct and merge the same few contexts at once, through two copies."""
 import collections
 import graphlib
 import os
@@ -14,24 +14,42 @@ from register import serving, sql
 
 CONTEXTS = 80
 PEOPLE = 16
-CALLS_EACH = 60
+CALLS_EACH = 90
 
 
 def work(server, seed):
-    """Returns each call's path, body, status and reply."""
+    """Returns each call's kind, body, status and reply.
+
+    Each person only corrects their own records, so the last word on each is known.
+    """
     rng = random.Random(seed)
-    calls = []
+    calls, bags, relations = [], [], []
     for _ in range(CALLS_EACH):
         one, other = rng.sample(range(1, CONTEXTS + 1), 2)
-        path, body = rng.choices(
-            [
-                ("/relations", {"above": one, "below": other}),
-                ("/merges", {"keep": one, "absorb": other}),
-                ("/bags", {"context": one, "material": "pottery"}),
-            ],
-            weights=[4, 2, 4],
-        )[0]
-        calls.append((path, body, *server.call("POST", path, body)))
+        [kind] = rng.choices(
+            ["relate", "merge", "bag", "move", "withdraw"],
+            weights=[5, 2, 4, 3 if bags else 0, 1 if relations else 0],
+        )
+        if kind == "relate":
+            method, path, body = "POST", "/relations", {"above": one, "below": other}
+        elif kind == "merge":
+            method, path, body = "POST", "/merges", {"keep": one, "absorb": other}
+        elif kind == "bag":
+            method, path, body = "POST", "/bags", {"context": one, "material": "pottery"}
+        elif kind == "move":
+            method, path, body = "PATCH", f"/bags/{rng.choice(bags)}", {"context": one}
+        else:
+            withdrawn = relations.pop(rng.randrange(len(relations)))
+            method, path, body = "DELETE", f"/relations/{withdrawn}", None
+
+        status, reply = server.call(method, path, body)
+        if (kind, status) == ("bag", 201):
+            bags.append(reply["id"])
+        elif (kind, status) == ("relate", 201):
+            relations.append(reply["id"])
+        elif (kind, status) == ("withdraw", 204):
+            reply = {"id": withdrawn}
+        calls.append((kind, body, status, reply))
     return calls
 
 
@@ -43,25 +61,28 @@ with serving(0) as first, serving(1) as second:
     with ThreadPoolExecutor(PEOPLE) as pool:
         calls = sum(pool.map(work, [first, second] * (PEOPLE // 2), range(PEOPLE)), [])
 
-outcomes = collections.Counter((path, status, reply.get("code")) for path, _, status, reply in calls)
+outcomes = collections.Counter((kind, status, reply.get("code")) for kind, _, status, reply in calls)
 print(f"{time.time() - began:.1f}s", outcomes)
 assert set(outcomes) <= {
-    ("/bags", 201, None),
-    ("/relations", 201, None),
-    ("/relations", 409, "loop"),
-    ("/relations", 409, "already_recorded"),
-    ("/merges", 201, None),
-    ("/merges", 409, "loop"),
-    ("/merges", 409, "same_context"),
+    ("bag", 201, None),
+    ("move", 200, None),
+    ("relate", 201, None),
+    ("relate", 409, "loop"),
+    ("relate", 409, "already_recorded"),
+    ("withdraw", 204, None),
+    ("merge", 201, None),
+    ("merge", 409, "loop"),
+    ("merge", 409, "same_context"),
 }
-assert outcomes["/relations", 409, "loop"] and outcomes["/merges", 201, None]
+assert outcomes["relate", 409, "loop"] and outcomes["merge", 201, None]
+assert outcomes["move", 200, None] and outcomes["withdraw", 204, None]
 
 
-def saved(wanted):
-    return [(body, reply) for path, body, status, reply in calls if (path, status) == (wanted, 201)]
+def saved(*kinds):
+    return [(body, reply) for kind, body, status, reply in calls if kind in kinds and status < 300]
 
 
-merged_into = {reply["absorbed"]: reply["kept"] for _, reply in saved("/merges")}
+merged_into = {reply["absorbed"]: reply["kept"] for _, reply in saved("merge")}
 
 
 def current(number):
@@ -72,13 +93,20 @@ def current(number):
 assert sql("select number, current_number from context order by 1") == [
     (number, current(number)) for number in range(1, CONTEXTS + 1)
 ]
-assert sql("select id, context from bag order by 1") == sorted(
-    (reply["id"], current(body["context"])) for body, reply in saved("/bags")
+assert sql("select id, kept, absorbed from context_merge order by 1") == sorted(
+    (reply["id"], reply["kept"], reply["absorbed"]) for _, reply in saved("merge")
 )
+labels = {reply["id"]: body["context"] for body, reply in saved("bag", "move")}
+assert len(labels) == len(saved("bag"))
+assert sql("select id, context, recorded_in from bag order by 1") == sorted(
+    (bag, current(number), number) for bag, number in labels.items()
+)
+withdrawn = {reply["id"] for _, reply in saved("withdraw")}
 relations = sql("select id, above, below from relation order by 1")
 assert relations == sorted(
     (reply["id"], current(body["above"]), current(body["below"]))
-    for body, reply in saved("/relations")
+    for body, reply in saved("relate")
+    if reply["id"] not in withdrawn
 )
 
 order = graphlib.TopologicalSorter()
