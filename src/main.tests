@@ -5,6 +5,7 @@ import sql
 import tasks
 import server/access_test { Customer }
 import server/db { Schema }
+import server/request_search
 import server/scenarios { Reply, TestClient, anonymous, as_user }
 import server/test_db
 import ./model { Exchange, Model, Person, Step }
@@ -649,10 +650,12 @@ test "a register that was in use before these rules is kept, and gets them" {
 // ## Every route
 
 fn set_up_team(name: Str) -> Customer {
-  supervisor = join("{name} supervisor", :supervisor)
-  (digger, leaver) = (join("{name} digger"), join("{name} leaver"))
+  // The test copies the first request to each token route. So those are for someone who has left,
+  // or it would sign its own people out.
+  leaver = join("{name} leaver")
   leaver_id = column(director().get("/accounts"), "id").last() else panic("they've just joined")
   _ = director().delete("/accounts/{leaver_id}/token")
+  (supervisor, digger) = (join("{name} supervisor", :supervisor), join("{name} digger"))
   trench = add_trench(supervisor, name).int_at("id")
   numbers = List.filled_by(6, _ => add_context(supervisor, trench, name).int_at("number"))
   relate_all(supervisor, [(numbers[0], numbers[1]), (numbers[1], numbers[2])])
@@ -664,11 +667,25 @@ fn set_up_team(name: Str) -> Customer {
       (digger, "POST /merges"),
       (digger, "POST /accounts"),
       (supervisor, "POST /accounts"),
+      (digger, "/accounts/:id/token"),
+      (supervisor, "/accounts/:id/token"),
       (leaver, "/*"),
     ],
     never_changes: [
       ([digger], "select * from context_merge"),
       ([digger], "select number, merged_into from context where merged_into is not null"),
+      (
+        [digger],
+        "select * from context where recorded_by in (select id from account where role <> 'digger')",
+      ),
+      (
+        [digger],
+        "select * from bag where recorded_by in (select id from account where role <> 'digger')",
+      ),
+      (
+        [digger],
+        "select * from relation where recorded_by in (select id from account where role <> 'digger')",
+      ),
       ([supervisor, digger], "select id, name, role, token_hash::text from account"),
     ],
     never_sees: [([supervisor, digger], "select encode(token_hash, 'hex') from account")],
@@ -676,16 +693,15 @@ fn set_up_team(name: Str) -> Customer {
 }
 
 // This finds each route by itself, including any that's added later.
-test "no route lets a digger merge, or anyone but the director change the team" {
+test "no route lets a digger merge or change others' records, or anyone but the director change the team" {
   set_time_limit(5m)
+  access_test.run(with_server, set_up_team, [:shared("/*")], read_rows: test_db.rows)
+}
 
-  // Trying the token routes would sign the test's own people out. The first scenes test those.
-  access_test.run(
-    with_server,
-    set_up_team,
-    [:shared("/*"), :untested("/accounts/:id/token")],
-    read_rows: test_db.rows,
-  )
+// A request that breaks one of the database's rules gets 500, so this finds a missing refusal.
+test "no request breaks a rule or gets a 500" (seed: request_search.Seed) {
+  set_time_limit(5m)
+  request_search.run(with_server, seed, set_up_team, requests: 150)
 }
 
 test "nobody without a token can read the register" {
