@@ -1,4 +1,5 @@
 // These tests run the real server beside an empty database, on a simulated network and clock.
+import codec
 import json
 import keys { FakeKeys }
 import sql
@@ -6,8 +7,9 @@ import tasks
 import server/access_test { Customer }
 import server/db { Schema }
 import server/request_search
-import server/scenarios { Reply, TestClient, anonymous, as_user }
+import server/scenarios { Reply, TestClient, anonymous, as_user, checkpoint }
 import server/test_db
+import server/two_worlds
 import ./model { Exchange, Model, Person, Step }
 
 with scenarios
@@ -713,6 +715,59 @@ test "nobody without a token can read the register" {
       expect director().get(path).status() == 200
       expect anonymous().get(path).status() == 401
       expect with_token("eve", "a token that was never issued").get(path).status() == 401
+    }
+  })
+}
+
+// ## What's kept secret
+
+test "someone without a token can't tell what the register holds" {
+  set_time_limit(5m)
+  two_worlds.run(with_server, worlds => {
+    (ann, leaver) = (join("ann"), join("leaver"))
+    _ = director().delete("/accounts/3/token")
+    dig(ann, 1)
+    outsiders = [anonymous(), leaver, with_token("eve", "a token that was never issued")]
+    _ = worlds.secretly(owner: ann, outsiders, () => {
+      _ = add_trench(ann, "Hoard")
+      _ = add_context(ann, 3, "Pit with a hoard")
+      _ = relate(ann, 1, 2)
+      add_bag(ann, 2, "metal")
+    })
+  })
+}
+
+test "no reply to the team depends on someone else's token" {
+  set_time_limit(5m)
+  two_worlds.run(with_server, worlds => {
+    (ann, bo, sue) = (join("ann"), join("bo"), join("sue", :supervisor))
+    dig(ann, 2)
+    _ = worlds.secretly(owner: ann, outsiders: [bo, sue, anonymous()], () => {
+      director().delete("/accounts/2/token")
+    })
+  })
+}
+
+test "a token is neither stored nor logged, so a retry gets a new one" {
+  with_server(() => {
+    since = checkpoint()
+    _ = join("ann")
+    tokens =
+      List.filled_by(2, _ => keyed(director(), "k").post("/accounts/2/token", "").text_at("token"))
+    (lost, token) = (tokens[0], tokens[1])
+    expect with_token("ann", lost).get("/trenches").status() == 401
+    expect add_trench(keyed(with_token("ann", token), "k"), "North").status() == 201
+
+    // This has every row of every table, with bytes in hex.
+    tables = test_db.rows("""
+      select query_to_xml(format('select t::text from %I t', tablename), true, false, '')::text
+      from pg_tables where schemaname = 'public'
+      """)
+    stored = tables.filter_map(row => row[0]).join("")
+    expect stored.contains("North")
+    for secret in [lost[..], token[..], admin_token] {
+      expect not since.was_logged(secret)
+      expect not stored.contains(secret) and not stored.contains(codec.hex(secret))
     }
   })
 }
