@@ -78,7 +78,8 @@ pub fn accounts_to_manage(_: Director) -> sql.Writable<Accounts, sql.Everyone> {
 }
 
 // ## The register
-// The whole team shares it, so anyone may read it and add to it.
+// The whole team shares it, so anyone may read it and add to it. Reading and writing have
+// separate functions, so that main.stet can say what writes to each table.
 
 pub type Trenches {}
 Trenches is tables.Shared { name = "trench" }
@@ -102,7 +103,9 @@ pub Contexts is row_ids.Table {
   fn column() -> row_ids.Column { Contexts.whole().ids_in("number") }
 }
 
-pub fn contexts(_: Member) -> sql.Writable<Contexts, sql.Everyone> { Contexts.rows() }
+pub fn contexts(_: Member) -> sql.Rows<Contexts> { Contexts.rows().read_only() }
+
+pub fn contexts_to_write(_: Member) -> sql.Writable<Contexts, sql.Everyone> { Contexts.rows() }
 
 pub type Bags {}
 
@@ -116,7 +119,9 @@ pub Bags is row_ids.Table {
   fn column() -> row_ids.Column { Bags.whole().ids_in("id") }
 }
 
-pub fn bags(_: Member) -> sql.Writable<Bags, sql.Everyone> { Bags.rows() }
+pub fn bags(_: Member) -> sql.Rows<Bags> { Bags.rows().read_only() }
+
+pub fn bags_to_write(_: Member) -> sql.Writable<Bags, sql.Everyone> { Bags.rows() }
 
 pub type Relations {}
 
@@ -125,7 +130,9 @@ Relations is tables.Shared {
   fixed = ["above", "below", "recorded_above", "recorded_below", "recorded_by"]
 }
 
-pub fn relations(_: Member) -> sql.Writable<Relations, sql.Everyone> { Relations.rows() }
+pub fn relations(_: Member) -> sql.Rows<Relations> { Relations.rows().read_only() }
+
+pub fn relations_to_write(_: Member) -> sql.Writable<Relations, sql.Everyone> { Relations.rows() }
 
 // ## Merges
 // Anyone may read them, and only a supervisor may add one.

@@ -52,7 +52,8 @@ data Label is Json { context: Int, material: Material, description: Description 
 fn add_bag(member: Member, edit tx: Tx, label: Label) -> Created<Bag> {
   context = contexts.current_number(member, edit tx, label.context)
   Created(row.required(tx.execute_one<Bag>("""
-    insert into {access.bags(member)} (context, recorded_in, material, description, recorded_by)
+    insert into {access.bags_to_write(member)}
+      (context, recorded_in, material, description, recorded_by)
     values (
       {context}, {label.context}, {label.material}, {label.description},
       {access.account_id(member)})
@@ -73,7 +74,7 @@ fn correct_bag(member: Member, edit tx: Tx, id: Int, patch: http.Patch<Label>) -
 
   context = contexts.current_number(member, edit tx, label.context)
   row.required(tx.execute_one<Bag>("""
-    update {access.bags(member)}
+    update {access.bags_to_write(member)}
     set context = {context}, recorded_in = {label.context}, material = {label.material},
       description = {label.description}
     where id = {id} returning *
@@ -95,7 +96,7 @@ fn list_bags(
   paging: Paging,
 ) -> Page<Bag> {
   context = contexts.current_number(member, edit tx, number)
-  rows = access.bags(member).read_only().where("context = {context}")
+  rows = access.bags(member).where("context = {context}")
   tx.page<Bag>(filter.narrow(rows), "id", paging.page())
 }
 
@@ -109,7 +110,6 @@ fn list_bags_beneath(
 ) -> Page<Bag> {
   context = contexts.current_number(member, edit tx, number)
   lower = relations.beneath(member, [context])
-  rows =
-    access.bags(member).read_only().where("context in (select beneath.number from {lower} beneath)")
+  rows = access.bags(member).where("context in (select beneath.number from {lower} beneath)")
   tx.page<Bag>(filter.narrow(rows), "id", paging.page())
 }

@@ -48,7 +48,7 @@ data NewContext is Json { trench: Int, description: Description }
 fn add_context(member: Member, edit tx: Tx, new: NewContext) -> Created<Context> {
   trenches.must_exist(member, edit tx, new.trench)
   Created(row.required(tx.execute_one<Context>("""
-    insert into {access.contexts(member)} (trench, description, recorded_by)
+    insert into {access.contexts_to_write(member)} (trench, description, recorded_by)
     values ({new.trench}, {new.description}, {access.account_id(member)})
     returning *
     """)))
@@ -63,7 +63,7 @@ fn correct_context(member: Member, edit tx: Tx, number: Int, correction: Correct
   ) else fail no_such_context(number)
   access.check_may_correct(member, recorded_by)
   row.required(tx.execute_one<Context>("""
-    update {access.contexts(member)} set description = {correction.description}
+    update {access.contexts_to_write(member)} set description = {correction.description}
     where number = {number} returning *
     """))
 }

@@ -39,6 +39,23 @@ claim before merges.save(_, _, kept, absorbed, _) inside db.change {
   }
 }
 
+// Nothing else writes to these tables, so a new route can't go round those checks unnoticed.
+claim never uses access.relations_to_write except [relations.save, relations.withdraw_relation]
+claim never uses access.merges_to_add except [merges.save]
+claim never uses access.bags_to_write except [bags.add_bag, bags.correct_bag]
+
+claim never uses access.contexts_to_write except [
+  contexts.add_context,
+  contexts.correct_context,
+  merges.save,
+]
+
+// The search for finds starts from the number that its context is now known by. No relation has an
+// old one, so a search from that would find nothing.
+claim before relations.beneath(_, tops) {
+  every top in tops { contexts.current_number returned top }
+}
+
 fn add_routes(edit router: http.Router<Text>) {
   accounts.add_routes(edit router)
   trenches.add_routes(edit router)

@@ -11,7 +11,7 @@ import ./access { Member, Merges, Supervisor }
 import ./contexts
 import ./fields { Description, Paging }
 import ./loops
-import ./matrix
+import ./matrix { leads_down }
 import ./relations
 
 pub fn add_routes(edit router: http.Router<Text>) {
@@ -31,6 +31,30 @@ data Merge is Json, Row {
 data NewMerge is Json { keep: Int, absorb: Int, reason: Description = "" }
 
 fn merge(supervisor: Supervisor, edit tx: Tx, new: NewMerge) -> Created<Merge> {
+  // Only the foreign keys carry bags and relations over, and they can't lose one.
+  claim never uses access.bags_to_write
+  claim never uses access.relations_to_write
+
+  // It merges the layers that were asked for, the right way round.
+  claim before save(_, _, kept, absorbed, _) {
+    contexts.current_number(number: new.keep) returned kept
+      and contexts.current_number(number: new.absorb) returned absorbed
+  }
+
+  // A refusal comes before any write.
+  claim before loops.refusal(_, _) { not save called }
+
+  // It shows a chain between those two layers, among the relations that were read.
+  claim before loops.refusal(_, chain) {
+    any contexts.current_number(_, _, keep) returned kept {
+      any contexts.current_number(_, _, absorb) returned absorbed {
+        keep == new.keep and absorb == new.absorb and any relations.down_from returned lower {
+          leads_down(lower, chain, kept, absorbed) or leads_down(lower, chain, absorbed, kept)
+        }
+      }
+    }
+  }
+
   member = supervisor.caller
   kept = contexts.current_number(member, edit tx, new.keep)
   absorbed = contexts.current_number(member, edit tx, new.absorb)
@@ -55,7 +79,7 @@ fn save(supervisor: Supervisor, edit tx: Tx, kept: Int, absorbed: Int, reason: S
   // This also renumbers any that were merged into `absorbed` before. The foreign keys then carry
   // over the bags and the relations.
   tx.must_change("""
-    update {access.contexts(member)} set merged_into = {kept}
+    update {access.contexts_to_write(member)} set merged_into = {kept}
     where number = {absorbed} or merged_into = {absorbed}
     """)
 

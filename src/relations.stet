@@ -34,6 +34,12 @@ data NewRelation is Json { above: Int, below: Int }
 // The transaction is serializable, so if another one changes the relations that this one has
 // checked, one of the two is run again and sees the other's work.
 fn add_relation(member: Member, edit tx: Tx, new: NewRelation) -> Created<Record> {
+  // It relates the layers that were asked for, the right way up.
+  claim before save(_, _, relation, _) {
+    contexts.current_number(number: new.above) returned relation.above
+      and contexts.current_number(number: new.below) returned relation.below
+  }
+
   relation = Relation {
     above: contexts.current_number(member, edit tx, new.above),
     below: contexts.current_number(member, edit tx, new.below),
@@ -53,7 +59,8 @@ fn add_relation(member: Member, edit tx: Tx, new: NewRelation) -> Created<Record
 
 fn save(member: Member, edit tx: Tx, relation: Relation, recorded_as: NewRelation) -> Record {
   row.required(tx.execute_one<Record>("""
-    insert into {access.relations(member)} (above, below, recorded_above, recorded_below, recorded_by)
+    insert into {access.relations_to_write(member)}
+      (above, below, recorded_above, recorded_below, recorded_by)
     values (
       {relation.above}, {relation.below}, {recorded_as.above}, {recorded_as.below},
       {access.account_id(member)})
@@ -73,7 +80,7 @@ fn is_recorded(member: Member, edit tx: Tx, relation: Relation) -> Bool {
 fn withdraw_relation(member: Member, edit tx: Tx, id: Int) {
   record = error.found(tx.find<Record>(access.relations(member), id))
   access.check_may_correct(member, record.recorded_by)
-  tx.delete(access.relations(member), record)
+  tx.delete(access.relations_to_write(member), record)
 }
 
 fn list_relations(member: Member, edit tx: Tx, number: Int, paging: Paging) -> Page<Record> {
