@@ -24,6 +24,15 @@ pub spec fn leads_down(relations: [Relation], chain: [Int], top: Int, bottom: In
     and every at in 1..chain.size { is_directly_above(relations, chain[at - 1], chain[at]) }
 }
 
+// Whether no chain with the same ends has fewer contexts.
+pub spec fn is_shortest(relations: [Relation], chain: [Int]) -> Bool {
+  chain.size > 0 and every other: Chain {
+    if leads_down(relations, other.contexts, chain[0], chain[chain.size - 1]) {
+      chain.size <= other.contexts.size
+    }
+  }
+}
+
 pub spec fn is_loop(relations: [Relation], chain: [Int]) -> Bool {
   chain.size > 1 and leads_down(relations, chain, chain[0], chain[0])
 }
@@ -45,8 +54,11 @@ pub spec fn merged(relations: [Relation], kept: Int, absorbed: Int) -> [Relation
 
 // Returns the loop that adding `new` would close, which begins and ends with `new.above`.
 pub fn loop_from_relating(relations: [Relation], new: Relation) -> List<Int>? {
-  // A refusal shows a real loop.
+  claim terminates
+
+  // A refusal shows a real loop, which crosses `new` and comes back by one of the shortest ways.
   claim if result is some(chain) { is_loop(relations + [new], chain) and chain[0] == new.above }
+  claim if result is some(chain) { chain[1] == new.below and is_shortest(relations, chain[1..]) }
 
   // What's allowed never puts a context above itself.
   claim if result is none and not has_loop(relations) { not has_loop(relations + [new]) }
@@ -63,8 +75,10 @@ pub fn loop_from_relating(relations: [Relation], new: Relation) -> List<Int>? {
 // ends.
 pub fn loop_from_merging(relations: [Relation], kept: Int, absorbed: Int) -> List<Int>? {
   require kept != absorbed
+  claim terminates
 
-  // A refusal shows a real chain between the two.
+  // A refusal shows a real chain between the two, and one of the shortest.
+  claim if result is some(chain) { is_shortest(relations, chain) }
   claim if result is some(chain) {
     leads_down(relations, chain, kept, absorbed) or leads_down(relations, chain, absorbed, kept)
   }
@@ -82,46 +96,68 @@ pub fn loop_from_merging(relations: [Relation], kept: Int, absorbed: Int) -> Lis
 
 // Returns one of the shortest chains from `top` down to `bottom`.
 fn chain_down(relations: [Relation], top: Int, bottom: Int) -> List<Int>? {
+  claim terminates
   claim if result is some(chain) { leads_down(relations, chain, top, bottom) }
+  claim if result is some(chain) { is_shortest(relations, chain) }
   claim if result is none { has_no_chain(relations, top, bottom) }
 
-  next_down = ways_down_to(relations, bottom)
-  if not next_down.has(top) { return none }
+  ways = ways_down_to(relations, bottom)
+  proof no_chain_is_shorter(relations, ways, top, bottom)
+  if not ways.has(top) { return none }
 
   var chain: List<Int> = [top], context = top
   while context != bottom {
-    invariant next_down.has(context) and leads_down(relations, chain, top, context)
+    invariant ways.has(context) and leads_down(relations, chain, top, context)
+    invariant chain.size + ways[context].steps == ways[top].steps + 1
+    decreases ways[context].steps
 
-    context = next_down[context]
+    context = ways[context].next
     chain.push(context)
   }
 
   chain
 }
 
+// A way down from some context: the one that it goes to first, and how many relations it crosses.
+data Way { next: Int, steps: Size }
+
 // Searches upward from `bottom`, nearest first. Returns it and each context that's anywhere above
-// it, with the next step on the way down.
-fn ways_down_to(relations: [Relation], bottom: Int) -> Map<Int, Int> {
-  claim result.has(bottom) and has_all_above(relations, result)
-  claim are_steps_down(relations, result, bottom)
+// it, with a shortest way down.
+fn ways_down_to(relations: [Relation], bottom: Int) -> Map<Int, Way> {
+  claim terminates
+  claim are_ways_down(relations, result, bottom) and has_all_above(relations, result)
 
   uppers = contexts_directly_above(relations)
-  var next_down = Map<Int, Int>(), found: List<Int> = [bottom], done = 0
-  next_down[bottom] = bottom
+  var ways = Map<Int, Way>(), found: List<Int> = [bottom], done = 0
+  ways[bottom] = Way { next: bottom, steps: 0 }
   while done < found.size {
-    invariant every context: Int { next_down.has(context) == found.has(context) }
+    invariant are_ways_down(relations, ways, bottom)
+    invariant every context: Int { ways.has(context) == found.has(context) }
+    invariant is_nearest_first(found, ways, done)
     invariant every relation in relations {
-      if found[..done].has(relation.below) { next_down.has(relation.above) }
+      if found[..done].has(relation.below) { is_crossed(ways, relation) }
     }
 
-    below = found[done]
-    if uppers.get(below) is some(contexts) {
-      for at, above in contexts {
-        invariant every context: Int { next_down.has(context) == found.has(context) }
-        invariant every earlier in contexts[..at] { next_down.has(earlier) }
+    decreases relations.count(relation => not ways.has(relation.above)) + found.size - done
 
-        if not next_down.has(above) {
-          next_down[above] = below
+    below = found[done]
+    way = Way { next: below, steps: ways[below].steps + 1 }
+    if uppers.get(below) is some(contexts) {
+      spec left = relations.count(relation => not ways.has(relation.above)) + found.size
+      for at, above in contexts {
+        invariant are_ways_down(relations, ways, bottom)
+        invariant every context: Int { ways.has(context) == found.has(context) }
+        invariant done < found.size and found[done] == below and ways[below].steps + 1 == way.steps
+        invariant is_nearest_first(found, ways, done)
+        invariant every relation in relations {
+          if found[..done].has(relation.below) { is_crossed(ways, relation) }
+        }
+
+        invariant every earlier in contexts[..at] { ways.has(earlier) }
+        invariant relations.count(relation => not ways.has(relation.above)) + found.size <= left
+
+        if not ways.has(above) {
+          ways[above] = way
           found.push(above)
         }
       }
@@ -130,7 +166,7 @@ fn ways_down_to(relations: [Relation], bottom: Int) -> Map<Int, Int> {
     done += 1
   }
 
-  next_down
+  ways
 }
 
 fn contexts_directly_above(relations: [Relation]) -> Map<Int, List<Int>> {

@@ -5,19 +5,71 @@ spec fn has_no_chain(relations: [Relation], top: Int, bottom: Int) -> Bool {
   every chain: Chain { not leads_down(relations, chain.contexts, top, bottom) }
 }
 
-// Whatever lies directly above one of the map's contexts is in it too. So a chain that ends inside
-// the map begins inside it.
-spec fn has_all_above(relations: [Relation], next_down: Map<Int, Int>) -> Bool {
-  every relation in relations {
-    if next_down.has(relation.below) { next_down.has(relation.above) }
+// ## The search
+
+// Each way begins with a real relation, and goes on by a way that's one step shorter.
+spec fn are_ways_down(relations: [Relation], ways: Map<Int, Way>, bottom: Int) -> Bool {
+  ways.has(bottom) and ways[bottom].steps == 0 and every above, way in ways {
+    above == bottom
+      or (is_directly_above(relations, above, way.next)
+        and ways.has(way.next)
+        and way.steps == ways[way.next].steps + 1)
   }
 }
 
-spec fn are_steps_down(relations: [Relation], next_down: Map<Int, Int>, bottom: Int) -> Bool {
-  every above, below in next_down {
-    above == bottom or (is_directly_above(relations, above, below) and next_down.has(below))
+// The upper context has a way that's no longer than the one through this relation.
+spec fn is_crossed(ways: Map<Int, Way>, relation: Relation) -> Bool {
+  ways.has(relation.above)
+    and ways.has(relation.below)
+    and ways[relation.above].steps <= ways[relation.below].steps + 1
+}
+
+spec fn has_all_above(relations: [Relation], ways: Map<Int, Way>) -> Bool {
+  every relation in relations {
+    if ways.has(relation.below) { is_crossed(ways, relation) }
   }
 }
+
+// The queue is in order of distance, and nothing in it is over a step beyond the next to be done.
+spec fn is_nearest_first(found: [Int], ways: Map<Int, Way>, done: Int) -> Bool {
+  0 <= done and (every context in found { ways.has(context) }) and every i in 0..found.size {
+    every j in i..found.size {
+      ways[found[i]].steps <= ways[found[j]].steps
+        and (i < done or ways[found[j]].steps <= ways[found[i]].steps + 1)
+    }
+  }
+}
+
+// Going up a chain, each context has a way that's at most one step longer than the last one's.
+proof fn way_is_no_longer(
+  relations: [Relation],
+  ways: Map<Int, Way>,
+  chain: [Int],
+  top: Int,
+  bottom: Int,
+) {
+  require ways.has(bottom) and ways[bottom].steps == 0 and has_all_above(relations, ways)
+  require leads_down(relations, chain, top, bottom)
+  claim ways.has(top) and ways[top].steps < chain.size
+  decreases chain.size
+
+  if chain.size > 1 {
+    way_is_no_longer(relations, ways, chain[1..], chain[1], bottom)
+  }
+}
+
+proof fn no_chain_is_shorter(relations: [Relation], ways: Map<Int, Way>, top: Int, bottom: Int) {
+  require ways.has(bottom) and ways[bottom].steps == 0 and has_all_above(relations, ways)
+  claim every chain: Chain {
+    if leads_down(relations, chain.contexts, top, bottom) {
+      ways.has(top) and ways[top].steps < chain.contexts.size
+    }
+  } by {
+    way_is_no_longer(relations, ways, chain.contexts, top, bottom)
+  }
+}
+
+// ## Loops
 
 // Going round a loop from another of its contexts gives a loop.
 proof fn loop_from(relations: [Relation], chain: [Int], start: Int) {
