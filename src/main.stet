@@ -17,16 +17,18 @@ import ./bags
 import ./contexts
 import ./database
 import ./loops
-import ./matrix { has_loop, merged }
+import ./matrix { has_loop, is_safe_to_merge, is_safe_to_relate, merged }
 import ./merges
 import ./relations
 import ./trenches
 
 // A relation is only saved if it makes no loop among the relations that the same transaction has
-// read from its lower end down.
+// read from its lower end down, and so none in the whole site.
 claim before relations.save(_, _, relation, _) inside db.change {
   any relations.down_from(_, _, tops) returned lower {
-    tops.has(relation.below) and (has_loop(lower) or not has_loop(lower + [relation]))
+    tops.has(relation.below)
+      and (has_loop(lower) or not has_loop(lower + [relation]))
+      and is_safe_to_relate(lower, relation)
   }
 }
 
@@ -36,6 +38,7 @@ claim before merges.save(_, _, kept, absorbed, _) inside db.change {
     tops.has(kept)
       and tops.has(absorbed)
       and (has_loop(lower) or not has_loop(merged(lower, kept, absorbed)))
+      and is_safe_to_merge(lower, kept, absorbed)
   }
 }
 

@@ -50,6 +50,38 @@ pub spec fn merged(relations: [Relation], kept: Int, absorbed: Int) -> [Relation
   })
 }
 
+// All the relations of some site, however many.
+pub spec data Site { relations: List<Relation> }
+
+// Whether `lower` has each of the site's relations from `top` down. The SQL has to see to that.
+pub spec fn has_all_from(lower: [Relation], site: [Relation], top: Int) -> Bool {
+  every relation in site {
+    if relation.above == top or any upper in lower { upper.below == relation.above } {
+      lower.has(relation)
+    }
+  }
+}
+
+// Whether adding `new` makes no loop in any site that `lower` could have been read from.
+pub spec fn is_safe_to_relate(lower: [Relation], new: Relation) -> Bool {
+  every site: Site {
+    if has_all_from(lower, site.relations, new.below) and not has_loop(site.relations) {
+      not has_loop(site.relations + [new])
+    }
+  }
+}
+
+// The same, for a merge.
+pub spec fn is_safe_to_merge(lower: [Relation], kept: Int, absorbed: Int) -> Bool {
+  every site: Site {
+    if has_all_from(lower, site.relations, kept)
+        and has_all_from(lower, site.relations, absorbed)
+        and not has_loop(site.relations) {
+      not has_loop(merged(site.relations, kept, absorbed))
+    }
+  }
+}
+
 // ## Checking a change
 
 // Returns the loop that adding `new` would close, which begins and ends with `new.above`.
@@ -62,9 +94,11 @@ pub fn loop_from_relating(relations: [Relation], new: Relation) -> List<Int>? {
 
   // What's allowed never puts a context above itself.
   claim if result is none and not has_loop(relations) { not has_loop(relations + [new]) }
+  claim if result is none { is_safe_to_relate(relations, new) }
 
   chain = chain_down(relations, new.below, new.above) else {
     proof relating_adds_no_loop(relations, new)
+    proof relating_is_safe(relations, new)
     return none
   }
 
@@ -88,8 +122,19 @@ pub fn loop_from_merging(relations: [Relation], kept: Int, absorbed: Int) -> Lis
     not has_loop(merged(relations, kept, absorbed))
   }
 
-  proof merging_adds_no_loop(relations, kept, absorbed)
-  chain_down(relations, kept, absorbed) else chain_down(relations, absorbed, kept)
+  claim if result is none { is_safe_to_merge(relations, kept, absorbed) }
+
+  // Nothing else is refused.
+  claim if result is not none { has_loop(merged(relations, kept, absorbed)) }
+
+  chain = chain_down(relations, kept, absorbed) else chain_down(relations, absorbed, kept) else {
+    proof merging_adds_no_loop(relations, kept, absorbed)
+    proof merging_is_safe(relations, kept, absorbed)
+    return none
+  }
+
+  proof merging_joins_its_ends(relations, kept, absorbed, chain)
+  chain
 }
 
 // ## The search

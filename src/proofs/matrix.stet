@@ -210,3 +210,72 @@ proof fn merging_adds_no_loop(relations: [Relation], kept: Int, absorbed: Int) {
     }
   }
 }
+
+// Renumbering a chain between the two gives a loop.
+proof fn merging_joins_its_ends(relations: [Relation], kept: Int, absorbed: Int, chain: [Int]) {
+  require kept != absorbed
+  require leads_down(relations, chain, kept, absorbed)
+    or leads_down(relations, chain, absorbed, kept)
+  claim has_loop(merged(relations, kept, absorbed))
+
+  renumbered = chain.map(context => if context == absorbed { kept } else { context })
+  is_witness(merged(relations, kept, absorbed), Chain { contexts: renumbered })
+}
+
+// ## From the relations that were read to the whole site
+
+// A chain from `top` never leaves the relations that were read.
+proof fn stays_in_lower(lower: [Relation], site: [Relation], chain: [Int], top: Int, bottom: Int) {
+  require has_all_from(lower, site, top) and leads_down(site, chain, top, bottom)
+  claim leads_down(lower, chain, top, bottom)
+  decreases chain.size
+
+  if chain.size > 1 {
+    stays_in_lower(lower, site, chain[..chain.size - 1], top, chain[chain.size - 2])
+  }
+}
+
+proof fn site_has_no_chain(lower: [Relation], site: [Relation], top: Int, bottom: Int) {
+  require has_all_from(lower, site, top) and has_no_chain(lower, top, bottom)
+  claim has_no_chain(site, top, bottom)
+
+  prove every chain: Chain {
+    if leads_down(site, chain.contexts, top, bottom) {
+      leads_down(lower, chain.contexts, top, bottom)
+    }
+  } by {
+    stays_in_lower(lower, site, chain.contexts, top, bottom)
+  }
+}
+
+proof fn relating_is_safe(lower: [Relation], new: Relation) {
+  require has_no_chain(lower, new.below, new.above)
+  claim is_safe_to_relate(lower, new)
+
+  prove every site: Site {
+    if has_all_from(lower, site.relations, new.below) and not has_loop(site.relations) {
+      not has_loop(site.relations + [new])
+    }
+  } by {
+    site_has_no_chain(lower, site.relations, new.below, new.above)
+    relating_adds_no_loop(site.relations, new)
+  }
+}
+
+proof fn merging_is_safe(lower: [Relation], kept: Int, absorbed: Int) {
+  require kept != absorbed
+  require has_no_chain(lower, kept, absorbed) and has_no_chain(lower, absorbed, kept)
+  claim is_safe_to_merge(lower, kept, absorbed)
+
+  prove every site: Site {
+    if has_all_from(lower, site.relations, kept)
+        and has_all_from(lower, site.relations, absorbed)
+        and not has_loop(site.relations) {
+      not has_loop(merged(site.relations, kept, absorbed))
+    }
+  } by {
+    site_has_no_chain(lower, site.relations, kept, absorbed)
+    site_has_no_chain(lower, site.relations, absorbed, kept)
+    merging_adds_no_loop(site.relations, kept, absorbed)
+  }
+}
