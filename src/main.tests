@@ -970,3 +970,98 @@ test "a merge and anything that touches its contexts happen one at a time" {
     Step { by: :director, action: each(rivals_of_a_merge) },
   ])
 }
+
+// ## Every small site
+// No proof covers the SQL that walks down from a context, so this tries it on every shape of site.
+
+const pairs_of_four: List<(Int, Int)> = [(1, 2), (1, 3), (1, 4), (2, 3), (2, 4), (3, 4)]
+
+// Each digit of `shape`, in base 3, says whether a pair is related, and which way up.
+fn small_site(shape: Int) -> List<(Int, Int)> {
+  var relations = List<(Int, Int)>()
+  for at, (one, other) in pairs_of_four {
+    match shape / 3.pow(at) % 3 {
+      1 => relations.push((one, other))
+      2 => relations.push((other, one))
+      else => {}
+    }
+  }
+
+  relations
+}
+
+// The fewest relations on any way from `top` down to `bottom`.
+fn steps_down(relations: [(Int, Int)], top: Int, bottom: Int) -> Int? {
+  var level: List<Int> = [top]
+  for steps in 1..=4 {
+    level = relations.filter(((above, _)) => level.has(above)).map(((_, below)) => below)
+    if level.has(bottom) { return steps }
+  }
+
+  none
+}
+
+fn shapes_with_no_loop() -> List<Int> {
+  List.filled_by(3.pow(6), shape => shape).filter(shape => {
+    [1, 2, 3, 4].all(number => steps_down(small_site(shape), number, number) is none)
+  })
+}
+
+// That's the known count of acyclic directed graphs on four labeled points.
+expect shapes_with_no_loop().size == 543
+
+// Reads a list to its end, two items at a time.
+fn paged_ids(client: TestClient, path: Str) -> List<Int> {
+  var page = client.get("{path}&limit=2")
+  var ids = column(page, "id")
+  while json.parse(page.body).at("next").opt_text() is some(next) {
+    page = client.get("{path}&limit=2&after={next}")
+    ids += column(page, "id")
+  }
+
+  ids
+}
+
+// Adds four contexts after `base`, each with a bag of pottery and then one of bone.
+fn add_small_site(base: Int, relations: [(Int, Int)]) {
+  (aboves, belows) = (relations.map(pair => base + pair.0), relations.map(pair => base + pair.1))
+  with db.Pool = db.new_pool(), db.Db = test_db.of_scene() {
+    _ = db.execute("""
+      with contexts as (
+        insert into context (trench, description, recorded_by)
+        select n % 2 + 1, '', 1 from generate_series(1, 4) n returning number
+      ), bags as (
+        insert into bag (context, recorded_in, material, description, recorded_by)
+        select number, number, material, '', 1
+        from contexts, unnest(array['pottery', 'bone']) material order by number, material desc)
+      insert into relation (above, below, recorded_above, recorded_below, recorded_by)
+      select above, below, above, below, 1
+      from unnest({aboves}::int8[], {belows}::int8[]) pair (above, below)
+      """)
+  }
+}
+
+test "on every site of four contexts, the search finds just what's beneath, and no loop is missed" {
+  set_time_limit(5m)
+  shapes = shapes_with_no_loop()
+  share = each(0..8)
+  with_server(() => {
+    client = director()
+    dig(client, 0)
+    for at, shape in shapes.filter(shape => shape % 8 == share) {
+      (base, relations) = (4 * at, small_site(shape))
+      add_small_site(base, relations)
+      for top in 1..=4 {
+        var pottery = List<Int>()
+        for bottom in 1..=4 {
+          steps = steps_down(relations, top, bottom) else continue
+          pottery.push(2 * (base + bottom) - 1)
+          expect loop_in(relate(client, base + bottom, base + top)).size == steps + 2
+          expect loop_in(merge(client, base + bottom, base + top)).size == steps + 1
+        }
+
+        expect paged_ids(client, "/contexts/{base + top}/bags-beneath?material=pottery") == pottery
+      }
+    }
+  })
+}

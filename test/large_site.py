@@ -73,6 +73,9 @@ with serving() as server:
         server.timed(200, "GET", f"/contexts/{spare}/merges")
         sql("analyze context, bag, relation")
 
+    # The search goes all the way down, and gives each bag once, though there are countless ways.
+    assert [bag["context"] for bag in server.all_items(path)] == list(range(2, DEPTH + 1))
+
     # A merge at the top reads all that these diggers write, and still has to get its turn.
     stop = threading.Event()
     with ThreadPoolExecutor(4) as pool:

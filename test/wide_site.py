@@ -35,3 +35,7 @@ with serving() as server:
     # These take about a second in all, and over a minute if each step of a walk scans the table.
     assert time.time() - began < 20
     assert sql(f"select count(*) from relation where above = {SAME_TOPSOIL}") == [(WIDTH - FIRST + 1,)]
+
+    # All of the pottery is still beneath the old number.
+    pottery = server.all_items(f"/contexts/{TOPSOIL}/bags-beneath?material=pottery")
+    assert [bag["context"] for bag in pottery] == list(range(FIRST, WIDTH + 1))

@@ -41,6 +41,15 @@ class Server:
         print(f"{time.time() - began:5.2f}s {status} {method} {path[:60]} {str(body)[:40]}")
         return reply
 
+    def all_items(self, path):
+        """Reads a list to its end. The path has to have a query already."""
+        page = self.expect(200, "GET", path)
+        items = page["items"]
+        while page.get("next"):
+            page = self.expect(200, "GET", f"{path}&after={page['next']}")
+            items += page["items"]
+        return items
+
     def wait_until_ready(self):
         for _ in range(300):
             with contextlib.suppress(OSError):
