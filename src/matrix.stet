@@ -97,7 +97,6 @@ pub fn loop_from_relating(relations: [Relation], new: Relation) -> List<Int>? {
   claim if result is none { is_safe_to_relate(relations, new) }
 
   chain = chain_down(relations, new.below, new.above) else {
-    proof relating_adds_no_loop(relations, new)
     proof relating_is_safe(relations, new)
     return none
   }
@@ -128,7 +127,6 @@ pub fn loop_from_merging(relations: [Relation], kept: Int, absorbed: Int) -> Lis
   claim if result is not none { has_loop(merged(relations, kept, absorbed)) }
 
   chain = chain_down(relations, kept, absorbed) else chain_down(relations, absorbed, kept) else {
-    proof merging_adds_no_loop(relations, kept, absorbed)
     proof merging_is_safe(relations, kept, absorbed)
     return none
   }

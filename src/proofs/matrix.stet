@@ -274,7 +274,10 @@ proof fn merging_is_safe(lower: [Relation], kept: Int, absorbed: Int) {
       not has_loop(merged(site.relations, kept, absorbed))
     }
   } by {
+    // Neither is above the other in the whole site.
     site_has_no_chain(lower, site.relations, kept, absorbed)
+
+    // The prover can do without this half, but the argument needs both.
     site_has_no_chain(lower, site.relations, absorbed, kept)
     merging_adds_no_loop(site.relations, kept, absorbed)
   }
