@@ -528,6 +528,40 @@ test "a context's description can be corrected, and nothing else about it" {
   })
 }
 
+// ## Limits and lists
+
+test "a name has up to 100 characters, and a description or a reason up to 4,000" {
+  with_server(() => {
+    client = director()
+    dig(client, 2)
+    (longest, too_long) = ("é".repeat(4000), "é".repeat(4001))
+    bag = json.object().int("context", 1).text("material", "bone")
+    expect client.post("/bags", bag.text("description", too_long).finish()).status() == 400
+    expect client.post("/bags", bag.text("description", longest).finish()).status() == 201
+    expect merge(client, 1, 2, too_long).status() == 400
+    expect merge(client, 1, 2, longest).status() == 201
+    expect add_trench(client, "é".repeat(101)).status() == 400
+    expect add_trench(client, "é".repeat(100)).status() == 201
+  })
+}
+
+test "after merges, each list gives every item once across its pages" {
+  with_server(() => {
+    client = director()
+    dig(client, 7)
+    relate_all(client, [(1, 2), (3, 6), (1, 4), (5, 7), (2, 6)])
+    for context in [5, 4, 3, 2, 1] { _ = add_bag(client, context) }
+    for (keep, absorb) in [(4, 5), (2, 3), (2, 4)] {
+      expect merge(client, keep, absorb).status() == 201
+    }
+
+    expect column(client.get("/contexts"), "number") == [1, 2, 3, 4, 5, 6, 7]
+    expect paged_ids(client, "/contexts/5/relations?") == [1, 2, 3, 4, 5]
+    expect paged_ids(client, "/contexts/5/bags?") == [1, 2, 3, 4]
+    expect paged_ids(client, "/contexts/5/merges?") == [1, 2, 3]
+  })
+}
+
 // ## What the database keeps, whichever route writes to it
 
 test "the database itself refuses to delete anything but a relation" {
@@ -1010,7 +1044,7 @@ fn shapes_with_no_loop() -> List<Int> {
 // That's the known count of acyclic directed graphs on four labeled points.
 expect shapes_with_no_loop().size == 543
 
-// Reads a list to its end, two items at a time.
+// Reads a list to its end, two items at a time. `path` has to have its `?` already.
 fn paged_ids(client: TestClient, path: Str) -> List<Int> {
   var page = client.get("{path}&limit=2")
   var ids = column(page, "id")
