@@ -4,7 +4,7 @@
 The spec is silent on these. Each has the answer that the program gives today.
 
 - **Can two contexts be merged if one is recorded directly above the other?** No. A merge carries over every relation, so that one would put the layer above itself. The relation has to be withdrawn first.
-- **Can a merge be undone?** No route does that. A merge erases nothing, so one could be added.
+- **Can a merge be undone?** No route does that. A merge erases nothing, so one could be added, along with new rules for the history in the database.
 - **Is a context's own pottery "beneath" it?** No. Only the bags of lower contexts are listed.
 - **Who may correct a mistake?** Whoever made the record, or a supervisor.
 - **Who hands out tokens?** Only the site director, who is a supervisor too.
@@ -16,10 +16,12 @@ The spec is silent on these. Each has the answer that the program gives today.
 4. A merge that would make a loop changes nothing, and shows a chain that's really in the register.
 5. Only a supervisor can merge, and nobody without a token can read or write the register.
 6. Asking for the pottery beneath a context gives every such bag once, however far down and in whichever trench, and no other bag.
+7. Trenches, contexts, bags, accounts and merges are never deleted. The history has every merge that was made and no other, and is never rewritten.
+8. Only the reply that issues a token shows it. It's never stored or logged.
 
 ## Other rules
 - The register gives out context numbers, across the whole site. A number is never used again, and one may be skipped.
-- Trenches, contexts, bags and accounts are never deleted. A withdrawn relation is, and a correction keeps no copy of what it replaced.
+- A withdrawn relation is deleted. A correction keeps no copy of what it replaced, and doesn't change who made the record or when.
 - A trench's name is unique, by its exact spelling. A context stays in the trench that it was recorded in, even once it's merged with one in another.
 - Lists of contexts include those that were merged away.
 - A name has 1 to 100 characters and isn't blank. A description or a reason has up to 4,000.
