@@ -515,6 +515,18 @@ test "a bag that's corrected moves whole to one real context" {
   })
 }
 
+test "a bag that's sent back with the context that it shows keeps the number on its label" {
+  with_server(() => {
+    ann = join("ann")
+    dig(ann, 3)
+    _ = add_bag(ann, 3)
+    expect merge(director(), 2, 3).status() == 201
+    corrected = ann.patch("/bags/1", `{"context":2,"material":"pottery","description":"Rims"}`)
+    expect corrected.text_at("description") == "Rims"
+    expect corrected.int_at("context") == 2 and corrected.int_at("recorded_in") == 3
+  })
+}
+
 test "a context's description can be corrected, and nothing else about it" {
   with_server(() => {
     (ann, bo) = (join("ann"), join("bo"))
