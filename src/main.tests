@@ -915,6 +915,36 @@ test "the server agrees with a plain model" (steps: Steps) {
   })
 }
 
+// Corrects a record with the values that it already shows, a field at a time and then all at once.
+fn send_back(path: Str, fields: [Str]) {
+  shown = director().get(path)
+  members = fields.map(field => "{json.quote(field)}:{shown.json_at(field)}")
+  for body in members + [members.join(",")] {
+    expect director().patch(path, "\{{body}}").body == shown.body
+  }
+}
+
+type FewSteps = List<Step> where it.size <= 10
+
+// This doesn't ask the model what a correction does, since that could share a route's mistake.
+test "a record that's sent back as it's shown doesn't change" (steps: FewSteps) {
+  set_time_limit(5m)
+  with_server(() => {
+    (team, _) = open_busy_site()
+    for step in steps { _ = send(team[Int(step.by)], step) }
+    before = stored_rows()
+    for number in 1..=model.context_count { send_back("/contexts/{number}", ["description"]) }
+
+    for row in test_db.rows("select id from bag order by id") {
+      send_back("/bags/{row[0] else panic("a bag has an id")}", [
+        "context", "material", "description",
+      ])
+    }
+
+    expect stored_rows() == before
+  })
+}
+
 // ## Races against the model
 // Whatever two people send at once, the replies and the register have to be as if one went first.
 
