@@ -7,6 +7,7 @@ The spec is silent on these. Each has the answer that the program gives today.
 - **Can a merge be undone?** No route does that. A merge erases nothing, so one could be added, along with new rules for the history in the database.
 - **Is a context's own pottery "beneath" it?** No. Only the bags of lower contexts are listed.
 - **Who may correct a mistake?** Whoever made the record, or a supervisor.
+- **When does a correction change a bag's `recorded_in`?** When it names any context but the one that the bag shows, even an old number of the same layer. So to relabel a bag with the number that it shows, move it elsewhere and back.
 - **Who hands out tokens?** Only the site director, who is a supervisor too.
 
 ## Rules that must always hold

@@ -67,15 +67,17 @@ fn correct_bag(member: Member, edit tx: Tx, id: Int, patch: http.Patch<Label>) -
   bag = error.found(tx.find<Bag>(access.bags(member), id))
   access.check_may_correct(member, bag.recorded_by)
   label = patch.applied_to(Label {
-    context: bag.recorded_in,
+    context: bag.context,
     material: bag.material,
     description: bag.description,
   })
 
-  context = contexts.current_number(member, edit tx, label.context)
+  // A client may send back the context that it was shown, which isn't a new number for the label.
+  recorded_in = if label.context == bag.context { bag.recorded_in } else { label.context }
+  context = contexts.current_number(member, edit tx, recorded_in)
   row.required(tx.execute_one<Bag>("""
     update {access.bags_to_write(member)}
-    set context = {context}, recorded_in = {label.context}, material = {label.material},
+    set context = {context}, recorded_in = {recorded_in}, material = {label.material},
       description = {label.description}
     where id = {id} returning *
     """))

@@ -149,7 +149,9 @@ pub fn Model.accepts(edit self, exchange: Exchange) -> Bool {
     :add_bag(number, material) => @add_bag(by, number, material, outcome)
     :move_bag(id, number) => {
       context = @known_as(number)
-      outcome == @correct_bag(by, id, bag => Bag { ..bag, context, recorded_in: number })
+      outcome == @correct_bag(by, id, bag => {
+        if bag.context == number { bag } else { Bag { ..bag, context, recorded_in: number } }
+      })
     }
     :relabel_bag(id, material) => outcome == @correct_bag(by, id, bag => Bag { ..bag, material })
     :describe(number) => outcome == @describe(by, number)
