@@ -676,6 +676,24 @@ test "the database takes each material that the routes do, and refuses another" 
   })
 }
 
+// A merge follows each of these keys once for every context in the layer that's absorbed. Without
+// an index on the whole key, each of those lookups reads all of the layer's rows.
+test "every foreign key that follows a merge has an index" {
+  with_server(() => {
+    keys = test_db.rows("""
+      select conname::text, case when exists (
+        select from pg_index
+        where indrelid = conrelid and indisvalid and indpred is null
+          and (indkey::int2[])[:cardinality(conkey) - 1] @> conkey
+      ) then 'indexed' end
+      from pg_constraint
+      where confrelid = 'context'::regclass and confupdtype = 'c' order by 1
+      """)
+    expect not keys.is_empty()
+    expect keys.filter(key => key[1] is none).filter_map(key => key[0]) == []
+  })
+}
+
 test "a register that was in use before these rules is kept, and gets them" {
   first_release = database.Migrations.steps[..13]
   old_rows: List<Sql> = [
