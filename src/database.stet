@@ -218,5 +218,18 @@ pub Migrations is db.Schema {
       "validate_bag_material_check",
       "alter table bag validate constraint bag_has_a_known_material",
     ).ignorable(),
+    // A merge finds the rows to carry over by these keys, once for each context that it renumbers.
+    db.step(
+      "index_bag_by_label",
+      "create index concurrently if not exists bag_by_label on bag (recorded_in, context)",
+    ),
+    db.step(
+      "index_relation_by_recorded_above",
+      "create index concurrently if not exists relation_by_recorded_above on relation (recorded_above, above)",
+    ),
+    db.step(
+      "index_relation_by_recorded_below",
+      "create index concurrently if not exists relation_by_recorded_below on relation (recorded_below, below)",
+    ),
   ]
 }
