@@ -1,5 +1,5 @@
 #!/usr/bin/env python3
-"""Reads lists in small pages on a large site, since Postgres plans those in other ways."""
+"""Reads each list in pages of many sizes on a large site, since Postgres plans each in its own way."""
 import os
 import sys
 import time
@@ -8,30 +8,67 @@ sys.dont_write_bytecode = True
 sys.path.insert(0, os.path.join(os.path.dirname(__file__), "support"))
 from register import serving, sql
 
-CONTEXTS = 20_000
-TOP = 1001
+# The site has four areas, and each is named by its first context. DUG_FIRST has most of the bags,
+# which a search of any other has to get past. TREE branches in two at each level, WIDE lies directly
+# on all of its area, and all of MERGED is one layer.
+DUG_FIRST, TREE, WIDE, MERGED, END = 1, 1001, 20_001, 40_001, 45_001
 
-# A page takes about a tenth of a second, and over 20 s if each bag is compared with each context.
+# A page takes a few tenths of a second, and over 20 s if each bag is compared with each context.
 MOST_SECONDS = 5
 
-with serving() as server:
-    server.expect(201, "POST", "/trenches", {"name": "North"})
 
-    # Most of the bags come from an area that was dug first. TOP lies over all of the other area.
+def read(server, path, field, expected):
+    """Reads the first two pages at each size. `expected` has `field` of each item in the list."""
+    slowest = 0
+    for limit in [1, 20, 100, 1000]:
+        found, after = [], ""
+        for _ in range(2):
+            began = time.time()
+            page = server.expect(200, "GET", f"{path}&limit={limit}&after={after}")
+            slowest = max(slowest, time.time() - began)
+            assert slowest < MOST_SECONDS, (path, limit, slowest)
+            found += [item[field] for item in page["items"]]
+            after = page.get("next")
+            if not after:
+                break
+        assert found == list(expected[: 2 * limit]), (path, limit)
+    print(f"{slowest:5.2f}s {path}")
+
+
+with serving() as server:
+    for name in ["North", "South"]:
+        server.expect(201, "POST", "/trenches", {"name": name})
     sql(f"""
         insert into context (trench, description, recorded_by)
-        select 1, 'Silt', 1 from generate_series(1, {CONTEXTS});
+        select case when n < {MERGED} then 1 else 2 end, 'Silt', 1 from generate_series(1, {END - 1}) n
+        """)
+    sql(f"""
+        update context set merged_into = {MERGED} where number > {MERGED};
+        insert into context_merge (kept, absorbed, reason, merged_by)
+        select {MERGED}, n, '', 1 from generate_series({MERGED + 1}, {END - 1}) n
+        """)
+    sql(f"""
         insert into bag (context, recorded_in, material, description, recorded_by)
-        select n, n, 'pottery', '', 1 from generate_series(1, {TOP - 1}) n, generate_series(1, 30);
+        select n, n, 'pottery', '', 1
+        from generate_series({DUG_FIRST}, {TREE - 1}) n, generate_series(1, 30);
         insert into bag (context, recorded_in, material, description, recorded_by)
-        select n, n, 'pottery', '', 1 from generate_series({TOP + 1}, {CONTEXTS}, 10) n;
+        select least(n, {MERGED}), n, 'pottery', '', 1 from generate_series({TREE + 1}, {END - 1}, 10) n;
         insert into relation (above, below, recorded_above, recorded_below, recorded_by)
         select top, n, top, n, 1
-        from generate_series({TOP + 1}, {CONTEXTS}) n, lateral (select ({TOP} + n - 1) / 2) up (top)
+        from generate_series({TREE + 1}, {WIDE - 1}) n, lateral (select ({TREE} + n - 1) / 2) up (top);
+        insert into relation (above, below, recorded_above, recorded_below, recorded_by)
+        select {WIDE}, n, {WIDE}, n, 1 from generate_series({WIDE + 1}, {MERGED - 1}) n
         """)
-    sql("analyze context, bag, relation")
 
-    began = time.time()
-    page = server.timed(200, "GET", f"/contexts/{TOP}/bags-beneath?material=pottery&limit=20")
-    assert [bag["context"] for bag in page["items"]] == list(range(TOP + 1, TOP + 201, 10))
-    assert time.time() - began < MOST_SECONDS
+    # First as Postgres plans for tables that it hasn't measured yet, and then for those it has.
+    for _ in range(2):
+        for top, end in [(TREE, WIDE), (WIDE, MERGED)]:
+            path = f"/contexts/{top}/bags-beneath?material="
+            read(server, f"{path}pottery", "context", range(top + 1, end, 10))
+            read(server, path, "context", range(top + 1, end, 10))
+            read(server, f"{path}glass", "context", [])
+        read(server, f"/contexts/{WIDE}/relations?", "below", range(WIDE + 1, MERGED))
+        read(server, f"/contexts/{MERGED}/bags?", "recorded_in", range(MERGED + 1, END, 10))
+        read(server, f"/contexts/{MERGED}/merges?", "absorbed", range(MERGED + 1, END))
+        read(server, "/contexts?trench=2", "number", range(MERGED, END))
+        sql("analyze context, bag, relation, context_merge")
