@@ -112,6 +112,13 @@ fn list_bags_beneath(
 ) -> Page<Bag> {
   context = contexts.current_number(member, edit tx, number)
   lower = relations.beneath(member, [context])
-  rows = access.bags(member).where("context in (select beneath.number from {lower} beneath)")
+
+  // This has Postgres look each bag's context up in a hash table. Without `is true` it plans a
+  // join, which for a small page may compare each bag with each context. Without the array it may
+  // expect too many contexts to hash.
+  rows = access.bags(member).where("""
+    (context in (select unnest(array(select beneath.number from {lower} beneath)))) is true
+    """)
+
   tx.page<Bag>(filter.narrow(rows), "id", paging.page())
 }
