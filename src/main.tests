@@ -123,6 +123,15 @@ test "contexts are numbered across the site, and say who recorded them" {
   })
 }
 
+test "a trench that doesn't exist isn't listed as an empty one" {
+  with_server(() => {
+    ann = join("ann")
+    _ = add_trench(ann, "North")
+    expect ann.get("/contexts?trench=1").json_at("items") == "[]"
+    expect ann.get("/contexts?trench=2").status() == 404
+  })
+}
+
 test "a context needs a real trench, and a description that can be stored" {
   with_server(() => {
     ann = join("ann")
