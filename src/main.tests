@@ -566,6 +566,42 @@ test "a name has up to 100 characters, and a description or a reason up to 4,000
   })
 }
 
+// Each place in a path, a query or a body where a request names a record, with N for its number.
+const places_that_name_a_record: List<(Text, Text, Text)> = [
+  ("POST", "/accounts/N/token", ""),
+  ("DELETE", "/accounts/N/token", ""),
+  ("GET", "/contexts?trench=N", ""),
+  ("POST", "/contexts", `{"trench":N,"description":""}`),
+  ("GET", "/contexts/N", ""),
+  ("PATCH", "/contexts/N", `{"description":""}`),
+  ("GET", "/contexts/N/bags", ""),
+  ("GET", "/contexts/N/bags-beneath", ""),
+  ("GET", "/contexts/N/relations", ""),
+  ("GET", "/contexts/N/merges", ""),
+  ("POST", "/bags", `{"context":N,"material":"bone"}`),
+  ("GET", "/bags/N", ""),
+  ("PATCH", "/bags/N", `{"material":"bone"}`),
+  ("PATCH", "/bags/1", `{"context":N}`),
+  ("POST", "/relations", `{"above":N,"below":3}`),
+  ("POST", "/relations", `{"above":1,"below":N}`),
+  ("DELETE", "/relations/N", ""),
+  ("POST", "/merges", `{"keep":N,"absorb":4}`),
+  ("POST", "/merges", `{"keep":5,"absorb":N}`),
+]
+
+test "a request that names a record gets 404 just when there's no such record" {
+  with_server(() => {
+    dig(join("ann"), 5)
+    for _ in 0..2 { _ = add_bag(director(), 1) }
+    for (method, path, body) in places_that_name_a_record {
+      for number in ["2", "99", "0", "-1"] {
+        reply = director().call(method, path.replace("N", number), body.replace("N", number))
+        expect if number == "2" { reply.status() < 300 } else { reply.status() == 404 }
+      }
+    }
+  })
+}
+
 test "after merges, each list gives every item once across its pages" {
   with_server(() => {
     client = director()
