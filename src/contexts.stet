@@ -13,7 +13,7 @@ import ./fields { Description, Paging }
 import ./trenches
 
 pub fn add_routes(edit router: http.Router<Text>) {
-  router.read("GET /contexts", list_contexts)
+  router.query("GET /contexts", list_contexts)
   router.read("GET /contexts/:number", show_context)
   router.change("POST /contexts", add_context)
   router.change("PATCH /contexts/:number", correct_context)
@@ -32,10 +32,14 @@ Context is Json { writes_null = true }
 
 data Filter is http.Query { trench: Int? = none }
 
-fn list_contexts(member: Member, filter: Filter, paging: Paging) -> Page<Context> {
+fn list_contexts(member: Member, edit tx: Tx, filter: Filter, paging: Paging) -> Page<Context> {
   var rows = access.contexts(member)
-  if filter.trench is some(trench) { rows = rows.where("trench = {trench}") }
-  db.page<Context>(rows, "number", paging.page())
+  if filter.trench is some(trench) {
+    trenches.must_exist(member, edit tx, trench)
+    rows = rows.where("trench = {trench}")
+  }
+
+  tx.page<Context>(rows, "number", paging.page())
 }
 
 fn show_context(member: Member, number: Int) -> Context {
