@@ -110,6 +110,12 @@ fn list_bags_beneath(
   filter: Filter,
   paging: Paging,
 ) -> Page<Bag> {
+  // It searches beneath the layer that was asked for, and no other.
+  claim if succeeds { relations.beneath called }
+  claim before relations.beneath(_, tops) {
+    tops.size == 1 and every top in tops { contexts.current_number(number: number) returned top }
+  }
+
   context = contexts.current_number(member, edit tx, number)
   lower = relations.beneath(member, [context])
 

@@ -44,6 +44,9 @@ fn merge(supervisor: Supervisor, edit tx: Tx, new: NewMerge) -> Created<Merge> {
   // A refusal comes before any write.
   claim before loops.refusal(_, _) { not save called }
 
+  // Whenever the check finds a loop, that's the refusal that's made.
+  claim after matrix.loop_from_merging(_, _, _) returned some(_) { loops.refusal called }
+
   // It shows a chain between those two layers, among the relations that were read.
   claim before loops.refusal(_, chain) {
     any contexts.current_number(_, _, keep) returned kept {

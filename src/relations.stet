@@ -10,7 +10,7 @@ import ./access { Member }
 import ./contexts
 import ./fields { Paging }
 import ./loops
-import ./matrix { Relation }
+import ./matrix { Relation, leads_down }
 
 pub fn add_routes(edit router: http.Router<Text>) {
   router.change("POST /relations", add_relation)
@@ -38,6 +38,18 @@ fn add_relation(member: Member, edit tx: Tx, new: NewRelation) -> Created<Record
   claim before save(_, _, relation, _) {
     contexts.current_number(number: new.above) returned relation.above
       and contexts.current_number(number: new.below) returned relation.below
+  }
+
+  // Whenever the check finds a loop, the refusal shows one, which begins with that relation.
+  claim after matrix.loop_from_relating(_, _) returned some(_) { loops.refusal called }
+  claim before loops.refusal(_, chain) {
+    any contexts.current_number(_, _, upper_number) returned above {
+      any contexts.current_number(_, _, lower_number) returned below {
+        upper_number == new.above and lower_number == new.below and any down_from returned lower {
+          chain.size > 1 and chain[0] == above and leads_down(lower, chain[1..], below, above)
+        }
+      }
+    }
   }
 
   relation = Relation {
