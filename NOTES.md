@@ -1,7 +1,7 @@
 # Notes
 
 ## Open questions
-The spec is silent on these. Each has the answer that the program gives today.
+The spec is silent on these. Each has the answer that the program gives today, and REVIEWS.md lists more for the owner to decide.
 
 - **Can two contexts be merged if one is recorded directly above the other?** No. A merge carries over every relation, so that one would put the layer above itself. The relation has to be withdrawn first.
 - **Can a merge be undone?** No route does that. A merge erases nothing, so one could be added, along with new rules for the history in the database.
@@ -32,4 +32,5 @@ The spec is silent on these. Each has the answer that the program gives today.
 - A loop's chain is one of the shortest, and has the contexts' current numbers.
 - A request that names a trench, a context or a bag that doesn't exist gets 404, even if that's in its body.
 - Each page of a list shows the register as it is then, so a change between two pages may be missed.
+- A request that's already under way when its token is revoked or replaced may still be saved.
 - There's one director, who signs in by ADMIN_TOKEN alone. An account's role doesn't change.

@@ -13,6 +13,8 @@ All of it was against the built program and a real Postgres 15.
 Nothing made a loop, lost a bag or a relation, or let a digger merge.
 
 ### Bugs, worst first
+All four have since been fixed, and claims now rule out the first three slips above.
+
 1. **Correcting a bag can erase the number that it was found under.** Record a bag in context 3, and merge 3 into 2. The bag shows `context` 2 and `recorded_in` 3. Send `PATCH /bags/1` with a new description and the `context` that it shows, as an edit form would. The bag hasn't moved, so `recorded_in` should stay 3: README.md says that each bag keeps it. It became 2, and the old number is kept nowhere else.
 2. **A layer that many contexts were merged into can't be merged again.** Merge the topsoils of 2,000 test pits, with 40 bags each, into context 1. Then merge 1 into a new context. That makes no loop, so it should get 201 within seconds. It got 503 after 30 s, each time. With 1,000 pits it took 13 s or got 503.
 3. **The search for finds is hundreds of times slower with a small page.** On a site of 20,000 contexts, record 30,000 bags in one area, and then 1,900 in another that has 19,000 contexts. Ask for the pottery beneath the second. With `limit=50` it took 0.07 s, and a smaller page should take no longer. With `limit=20`, 10 or 1 it took over 20 s, and on a larger site it got 504.
