@@ -85,8 +85,30 @@ def saved(*kinds):
 merged_into = {reply["absorbed"]: reply["kept"] for _, reply in saved("merge")}
 
 
+def known_as(number):
+    """Each number that a context has gone by, oldest first."""
+    return [number] + (known_as(merged_into[number]) if number in merged_into else [])
+
+
 def current(number):
-    return current(merged_into[number]) if number in merged_into else number
+    return known_as(number)[-1]
+
+
+def last_labels():
+    """A bag has the number that it was last given, unless it was already in that context."""
+    last = {}
+    for body, reply in saved("bag", "move"):
+        number, before = body["context"], last.get(reply["id"])
+        labels = [number]
+        if before and reply["context"] == number:
+            if before["context"] == number:
+                labels = [before["recorded_in"]]
+            elif number in known_as(before["context"]):
+                # A merge took it there, either before this move or after it.
+                labels.append(before["recorded_in"])
+        assert reply["recorded_in"] in labels, (before, body, reply)
+        last[reply["id"]] = reply
+    return {bag: reply["recorded_in"] for bag, reply in last.items()}
 
 
 # The tables hold just what was acknowledged, under the numbers that the merges lead to.
@@ -96,7 +118,7 @@ assert sql("select number, current_number from context order by 1") == [
 assert sql("select id, kept, absorbed from context_merge order by 1") == sorted(
     (reply["id"], reply["kept"], reply["absorbed"]) for _, reply in saved("merge")
 )
-labels = {reply["id"]: body["context"] for body, reply in saved("bag", "move")}
+labels = last_labels()
 assert len(labels) == len(saved("bag"))
 assert sql("select id, context, recorded_in from bag order by 1") == sorted(
     (bag, current(number), number) for bag, number in labels.items()
