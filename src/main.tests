@@ -536,6 +536,42 @@ test "a bag that's sent back with the context that it shows keeps the number on 
   })
 }
 
+// Ann records contexts 1 to 5, and bag 1 in context 3. Then 3 is merged into 2, and 2 into 1.
+// Returns Ann.
+fn record_a_bag_and_merge_twice() -> TestClient {
+  (ann, sue) = (join("ann"), join("sue", :supervisor))
+  _ = add_trench(ann, "North")
+  for _ in 1..=5 { _ = add_context(ann, 1) }
+  _ = add_bag(ann, 3)
+  expect merge(sue, 2, 3).status() == 201 and merge(sue, 1, 2).status() == 201
+  ann
+}
+
+// Returns a bag's `context` and its `recorded_in`.
+fn place_of(bag: Reply) -> (Int, Int) {
+  expect bag.status() == 200
+  (bag.int_at("context"), bag.int_at("recorded_in"))
+}
+
+test "a bag keeps its label when a correction names an old number of its layer" {
+  with_server(() => {
+    ann = record_a_bag_and_merge_twice()
+    corrected = ann.patch("/bags/1", `{"context":2,"description":"Rim"}`)
+    expect place_of(corrected) == (1, 3) and corrected.text_at("description") == "Rim"
+    for body in [`{"context":1}`, `{"context":3}`] {
+      expect ann.patch("/bags/1", body).body == corrected.body
+    }
+  })
+}
+
+test "a bag that moves to another layer is labeled with the number that was sent" {
+  with_server(() => {
+    ann = record_a_bag_and_merge_twice()
+    expect place_of(ann.patch("/bags/1", `{"context":4}`)) == (4, 4)
+    expect place_of(ann.patch("/bags/1", `{"context":3}`)) == (1, 3)
+  })
+}
+
 test "a context's description can be corrected, and nothing else about it" {
   with_server(() => {
     (ann, bo) = (join("ann"), join("bo"))
