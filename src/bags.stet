@@ -72,15 +72,23 @@ fn correct_bag(member: Member, edit tx: Tx, id: Int, patch: http.Patch<Label>) -
     description: bag.description,
   })
 
-  // A client may send back the context that it was shown, which isn't a new number for the label.
-  recorded_in = if label.context == bag.context { bag.recorded_in } else { label.context }
-  context = contexts.current_number(member, edit tx, recorded_in)
+  (context, recorded_in) = place(member, edit tx, bag, label)
   row.required(tx.execute_one<Bag>("""
     update {access.bags_to_write(member)}
     set context = {context}, recorded_in = {recorded_in}, material = {label.material},
       description = {label.description}
     where id = {id} returning *
     """))
+}
+
+// Returns the layer that a correction puts a bag in, and the number on its label.
+fn place(member: Member, edit tx: Tx, bag: Bag, label: Label) -> (Int, Int) {
+  // The label is kept nowhere else, so a bag that stays in its layer never loses it.
+  claim if succeeds and result.0 == bag.context { result.1 == bag.recorded_in }
+
+  // A client may send back the context that it was shown, which isn't a new number for the label.
+  recorded_in = if label.context == bag.context { bag.recorded_in } else { label.context }
+  (contexts.current_number(member, edit tx, recorded_in), recorded_in)
 }
 
 data Filter is http.Query { material: Material? = none }

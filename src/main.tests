@@ -1044,6 +1044,26 @@ test "a record that's sent back as it's shown doesn't change" (steps: FewSteps) 
   })
 }
 
+type Merges = List<(model.Number, model.Number)> where it.size <= 8
+
+// Nor does this. A form may have been opened before any of the merges, so it may have any number.
+test "no number of a bag's own layer changes the bag" (pairs: Merges) {
+  set_time_limit(5m)
+  with_server(() => {
+    client = director()
+    dig(client, model.context_count)
+    for number in 1..=model.context_count { _ = add_bag(client, number) }
+    for (keep, absorb) in pairs { _ = merge(client, keep, absorb) }
+    before = stored_rows()
+    for number in 1..=model.context_count {
+      for id in bags_in(client, number) {
+        _ = client.patch("/bags/{id}", json.object().int("context", number).finish())
+        expect stored_rows() == before
+      }
+    }
+  })
+}
+
 // ## Races against the model
 // Whatever two people send at once, the replies and the register have to be as if one went first.
 
@@ -1108,6 +1128,9 @@ const rivals_of_a_merge: List<model.Action> = [
   :move_bag(3, 5),  // out of the context that's absorbed
   :move_bag(5, 3),  // into it
   :move_bag(3, 1),  // into the one that's kept
+  :move_bag(6, 3),  // to the number that it shows, which the merge makes an old one
+  :move_bag(3, 6),  // to a number of its layer that's already old
+  :move_bag(1, 3),  // to a layer that the merge makes its own
   :relabel_bag(6, :bone),
   :add_bag(6, :bone),
   :describe(3),

@@ -150,7 +150,7 @@ pub fn Model.accepts(edit self, exchange: Exchange) -> Bool {
     :move_bag(id, number) => {
       context = @known_as(number)
       outcome == @correct_bag(by, id, bag => {
-        if bag.context == number { bag } else { Bag { ..bag, context, recorded_in: number } }
+        if bag.context == context { bag } else { Bag { ..bag, context, recorded_in: number } }
       })
     }
     :relabel_bag(id, material) => outcome == @correct_bag(by, id, bag => Bag { ..bag, material })
