@@ -7,7 +7,6 @@ The spec is silent on these. Each has the answer that the program gives today, a
 - **Can a merge be undone?** No route does that. A merge erases nothing, so one could be added, along with new rules for the history in the database.
 - **Is a context's own pottery "beneath" it?** No. Only the bags of lower contexts are listed.
 - **Who may correct a mistake?** Whoever made the record, or a supervisor.
-- **When does a correction change a bag's `recorded_in`?** When it names any context but the one that the bag shows, even an old number of the same layer. So to relabel a bag with the number that it shows, move it elsewhere and back.
 - **Who hands out tokens?** Only the site director, who is a supervisor too.
 
 ## Rules that must always hold
@@ -19,6 +18,7 @@ The spec is silent on these. Each has the answer that the program gives today, a
 6. Asking for the pottery beneath a context gives every such bag once, however far down and in whichever trench, and no other bag.
 7. Trenches, contexts, bags, accounts and merges are never deleted. The history has every merge that was made and no other, and is never rewritten.
 8. Only the reply that issues a token shows it. It's never stored or logged.
+9. A bag's label (`recorded_in`) changes only when a correction moves it to another layer, however many merges come before that correction or at the same time.
 
 ## Other rules
 - The register gives out context numbers, across the whole site. A number is never used again, and one may be skipped.

@@ -86,9 +86,9 @@ fn place(member: Member, edit tx: Tx, bag: Bag, label: Label) -> (Int, Int) {
   // The label is kept nowhere else, so a bag that stays in its layer never loses it.
   claim if succeeds and result.0 == bag.context { result.1 == bag.recorded_in }
 
-  // A client may send back the context that it was shown, which isn't a new number for the label.
-  recorded_in = if label.context == bag.context { bag.recorded_in } else { label.context }
-  (contexts.current_number(member, edit tx, recorded_in), recorded_in)
+  // A client may send back a number that it was shown before a merge, so this compares layers.
+  layer = contexts.current_number(member, edit tx, label.context)
+  (layer, if layer == bag.context { bag.recorded_in } else { label.context })
 }
 
 data Filter is http.Query { material: Material? = none }

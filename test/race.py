@@ -14,7 +14,7 @@ from register import serving, sql
 
 CONTEXTS = 80
 PEOPLE = 16
-CALLS_EACH = 90
+CALLS_EACH = 100
 
 
 def work(server, seed):
@@ -23,12 +23,12 @@ def work(server, seed):
     Each person only corrects their own records, so the last word on each is known.
     """
     rng = random.Random(seed)
-    calls, bags, relations = [], [], []
+    calls, bags, relations = [], {}, []
     for _ in range(CALLS_EACH):
         one, other = rng.sample(range(1, CONTEXTS + 1), 2)
         [kind] = rng.choices(
-            ["relate", "merge", "bag", "move", "withdraw"],
-            weights=[5, 2, 4, 3 if bags else 0, 1 if relations else 0],
+            ["relate", "merge", "bag", "move", "send back", "withdraw"],
+            weights=[5, 2, 4, 3 if bags else 0, 2 if bags else 0, 1 if relations else 0],
         )
         if kind == "relate":
             method, path, body = "POST", "/relations", {"above": one, "below": other}
@@ -37,14 +37,17 @@ def work(server, seed):
         elif kind == "bag":
             method, path, body = "POST", "/bags", {"context": one, "material": "pottery"}
         elif kind == "move":
-            method, path, body = "PATCH", f"/bags/{rng.choice(bags)}", {"context": one}
+            method, path, body = "PATCH", f"/bags/{rng.choice(list(bags))}", {"context": one}
+        elif kind == "send back":
+            shown = rng.choice(list(bags.values()))
+            method, path, body = "PATCH", f"/bags/{shown['id']}", {"context": shown["context"]}
         else:
             withdrawn = relations.pop(rng.randrange(len(relations)))
             method, path, body = "DELETE", f"/relations/{withdrawn}", None
 
         status, reply = server.call(method, path, body)
-        if (kind, status) == ("bag", 201):
-            bags.append(reply["id"])
+        if path.startswith("/bags") and status < 300:
+            bags[reply["id"]] = reply
         elif (kind, status) == ("relate", 201):
             relations.append(reply["id"])
         elif (kind, status) == ("withdraw", 204):
@@ -66,6 +69,7 @@ print(f"{time.time() - began:.1f}s", outcomes)
 assert set(outcomes) <= {
     ("bag", 201, None),
     ("move", 200, None),
+    ("send back", 200, None),
     ("relate", 201, None),
     ("relate", 409, "loop"),
     ("relate", 409, "already_recorded"),
@@ -94,19 +98,23 @@ def current(number):
     return known_as(number)[-1]
 
 
+def labels_allowed(before, body, reply):
+    """A bag has the number that it was last given, unless it was already in that layer."""
+    number, layer = body["context"], reply["context"]
+    if not before or layer not in known_as(before["context"]):
+        return [number]
+    earlier_numbers = set(known_as(number)) - set(known_as(layer))
+    if layer == before["context"] or earlier_numbers & set(known_as(before["context"])):
+        return [before["recorded_in"]]
+    # A merge took it there, either before this move or after it.
+    return [before["recorded_in"], number]
+
+
 def last_labels():
-    """A bag has the number that it was last given, unless it was already in that context."""
     last = {}
-    for body, reply in saved("bag", "move"):
-        number, before = body["context"], last.get(reply["id"])
-        labels = [number]
-        if before and reply["context"] == number:
-            if before["context"] == number:
-                labels = [before["recorded_in"]]
-            elif number in known_as(before["context"]):
-                # A merge took it there, either before this move or after it.
-                labels.append(before["recorded_in"])
-        assert reply["recorded_in"] in labels, (before, body, reply)
+    for body, reply in saved("bag", "move", "send back"):
+        before = last.get(reply["id"])
+        assert reply["recorded_in"] in labels_allowed(before, body, reply), (before, body, reply)
         last[reply["id"]] = reply
     return {bag: reply["recorded_in"] for bag, reply in last.items()}
 
