@@ -18,11 +18,13 @@ The spec is silent on these. Each has the answer that the program gives today, a
 6. Asking for the pottery beneath a context gives every such bag once, however far down and in whichever trench, and no other bag.
 7. Trenches, contexts, bags, accounts and merges are never deleted. The history has every merge that was made and no other, and is never rewritten.
 8. Only the reply that issues a token shows it. It's never stored or logged.
-9. A bag's label (`recorded_in`) changes only when a correction moves it to another layer, however many merges come before that correction or at the same time.
+9. A bag's label (`recorded_in`) changes only when a correction gives it a new one or moves it to another layer, however many merges come before that correction or at the same time.
+10. A bag's label is always a number of the one layer that it's in.
 
 ## Other rules
 - The register gives out context numbers, across the whole site. A number is never used again, and one may be skipped.
 - A withdrawn relation is deleted. A correction keeps no copy of what it replaced, and doesn't change who made the record or when.
+- A refused correction changes no field. A null for any of a bag's fields gets 400.
 - A trench's name is unique, by its exact spelling. A context stays in the trench that it was recorded in, even once it's merged with one in another.
 - Lists of contexts include those that were merged away.
 - A name has 1 to 100 characters and isn't blank. A description or a reason has up to 4,000.

@@ -63,32 +63,60 @@ fn add_bag(member: Member, edit tx: Tx, label: Label) -> Created<Bag> {
 
 fn show_bag(member: Member, id: Int) -> Bag { error.found(db.find<Bag>(access.bags(member), id)) }
 
-fn correct_bag(member: Member, edit tx: Tx, id: Int, patch: http.Patch<Label>) -> Bag {
+// `recorded_in` is none unless the request gives it, since one that's given outranks a move.
+data Correction { context: Int, material: Material, description: Description, recorded_in: Int? }
+Correction is Json { null_is_none = false }
+
+fn correct_bag(member: Member, edit tx: Tx, id: Int, patch: http.Patch<Correction>) -> Bag {
   bag = error.found(tx.find<Bag>(access.bags(member), id))
   access.check_may_correct(member, bag.recorded_by)
-  label = patch.applied_to(Label {
+  correction = patch.applied_to(Correction {
     context: bag.context,
     material: bag.material,
     description: bag.description,
+    recorded_in: none,
   })
 
-  (context, recorded_in) = place(member, edit tx, bag, label)
+  Place { context, recorded_in } = place(member, edit tx, bag, correction)
   row.required(tx.execute_one<Bag>("""
     update {access.bags_to_write(member)}
-    set context = {context}, recorded_in = {recorded_in}, material = {label.material},
-      description = {label.description}
+    set context = {context}, recorded_in = {recorded_in}, material = {correction.material},
+      description = {correction.description}
     where id = {id} returning *
     """))
 }
 
+data Place { context: Int, recorded_in: Int }
+
 // Returns the layer that a correction puts a bag in, and the number on its label.
-fn place(member: Member, edit tx: Tx, bag: Bag, label: Label) -> (Int, Int) {
-  // The label is kept nowhere else, so a bag that stays in its layer never loses it.
-  claim if succeeds and result.0 == bag.context { result.1 == bag.recorded_in }
+fn place(member: Member, edit tx: Tx, bag: Bag, correction: Correction) -> Place {
+  // The label is kept nowhere else, so a bag that stays in its layer only loses it on request.
+  claim if succeeds and result.context == bag.context {
+    result.recorded_in == bag.recorded_in or correction.recorded_in == some(result.recorded_in)
+  }
+
+  // Only `context` moves a bag.
+  claim if succeeds {
+    contexts.current_number(number: correction.context) returned result.context
+  }
+
+  // A label that's given is the one that's used, and it's a number of that same layer.
+  claim if succeeds and correction.recorded_in is some(given) {
+    result.recorded_in == given and contexts.current_number(number: given) returned result.context
+  }
+
+  layer = contexts.current_number(member, edit tx, correction.context)
+  if correction.recorded_in is some(label) {
+    if contexts.current_number(member, edit tx, label) != layer {
+      fail error.conflict("context {label} isn't part of context {layer}", code: "other_layer")
+    }
+
+    return Place { context: layer, recorded_in: label }
+  }
 
   // A client may send back a number that it was shown before a merge, so this compares layers.
-  layer = contexts.current_number(member, edit tx, label.context)
-  (layer, if layer == bag.context { bag.recorded_in } else { label.context })
+  recorded_in = if layer == bag.context { bag.recorded_in } else { correction.context }
+  Place { context: layer, recorded_in }
 }
 
 data Filter is http.Query { material: Material? = none }

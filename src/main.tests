@@ -572,6 +572,43 @@ test "a bag that moves to another layer is labeled with the number that was sent
   })
 }
 
+test "a correction can give a bag any number of its layer as its label" {
+  with_server(() => {
+    ann = record_a_bag_and_merge_twice()
+    expect place_of(ann.patch("/bags/1", `{"recorded_in":1}`)) == (1, 1)
+    expect place_of(ann.patch("/bags/1", `{"context":3,"recorded_in":2}`)) == (1, 2)
+    expect place_of(ann.patch("/bags/1", `{"context":4}`)) == (4, 4)
+    expect place_of(ann.patch("/bags/1", `{"context":1,"recorded_in":2}`)) == (1, 2)
+    expect place_of(director().patch("/bags/1", `{"recorded_in":3}`)) == (1, 3)
+  })
+}
+
+test "a label that's refused changes no field" {
+  with_server(() => {
+    (ann, bob) = (record_a_bag_and_merge_twice(), join("bob"))
+    before = ann.patch("/bags/1", `{"recorded_in":2,"description":"Rim"}`)
+    expect place_of(before) == (1, 2)
+    for body in [`{"recorded_in":4,"description":"Base"}`, `{"context":4,"recorded_in":2}`] {
+      refused = ann.patch("/bags/1", body)
+      expect refused.status() == 409 and refused.text_at("code") == "other_layer"
+    }
+
+    expect ann.patch("/bags/1", `{"recorded_in":99}`).status() == 404
+    expect ann.patch("/bags/1", `{"context":99,"recorded_in":3}`).status() == 404
+    expect ann.patch("/bags/1", `{"context":4,"recorded_in":null}`).status() == 400
+    expect bob.patch("/bags/1", `{"recorded_in":3}`).status() == 403
+    expect ann.get("/bags/1").body == before.body
+  })
+}
+
+test "a new bag can't be given a label apart from its context" {
+  with_server(() => {
+    ann = record_a_bag_and_merge_twice()
+    refused = ann.post("/bags", `{"context":1,"recorded_in":3,"material":"bone"}`)
+    expect refused.status() == 400 and refused.text_at("field") == "recorded_in"
+  })
+}
+
 test "a context's description can be corrected, and nothing else about it" {
   with_server(() => {
     (ann, bo) = (join("ann"), join("bo"))
@@ -618,6 +655,7 @@ const places_that_name_a_record: List<(Text, Text, Text)> = [
   ("GET", "/bags/N", ""),
   ("PATCH", "/bags/N", `{"material":"bone"}`),
   ("PATCH", "/bags/1", `{"context":N}`),
+  ("PATCH", "/bags/1", `{"context":2,"recorded_in":N}`),
   ("POST", "/relations", `{"above":N,"below":3}`),
   ("POST", "/relations", `{"above":1,"below":N}`),
   ("DELETE", "/relations/N", ""),
@@ -937,7 +975,12 @@ fn send(client: TestClient, step: Step) -> Reply {
     }
     :move_bag(id, number) =>
       client.patch("/bags/{id}", json.object().int("context", number).finish())
-    :relabel_bag(id, material) => {
+    :relabel_bag(id, context, recorded_in) => {
+      body = json.object().int("recorded_in", recorded_in)
+      whole = if context is some(number) { body.int("context", number) } else { body }
+      client.patch("/bags/{id}", whole.finish())
+    }
+    :set_material(id, material) => {
       client.patch("/bags/{id}", json.object().text("material", material.name).finish())
     }
     :describe(number) => {
@@ -975,7 +1018,7 @@ fn outcome_of(action: model.Action, reply: Reply) -> model.Outcome {
     :relate(_, _) => :relations([json.decode<model.Relation>(reply.body)])
     :merge(_, _) => :merges([json.decode<model.Merge>(reply.body)])
     :withdraw(_) => :withdrawn
-    :add_bag(_, _) | :move_bag(_, _) | :relabel_bag(_, _) =>
+    :add_bag(_, _) | :move_bag(_, _) | :relabel_bag(_, _, _) | :set_material(_, _) =>
       :bags([json.decode<model.Bag>(reply.body)])
     :describe(_) | :read(:context, _) => :context(json.decode<model.Context>(reply.body))
     :read(:relations, _) => :relations(json.decode<List<model.Relation>>(reply.json_at("items")))
@@ -1036,7 +1079,7 @@ test "a record that's sent back as it's shown doesn't change" (steps: FewSteps) 
 
     for row in test_db.rows("select id from bag order by id") {
       send_back("/bags/{row[0] else panic("a bag has an id")}", [
-        "context", "material", "description",
+        "context", "recorded_in", "material", "description",
       ])
     }
 
@@ -1125,13 +1168,16 @@ test "two merges that absorb the same context leave one layer" {
 
 // Each of these meets the merge of context 3 into 1.
 const rivals_of_a_merge: List<model.Action> = [
-  :move_bag(3, 5),  // out of the context that's absorbed
-  :move_bag(5, 3),  // into it
-  :move_bag(3, 1),  // into the one that's kept
-  :move_bag(6, 3),  // to the number that it shows, which the merge makes an old one
-  :move_bag(3, 6),  // to a number of its layer that's already old
-  :move_bag(1, 3),  // to a layer that the merge makes its own
-  :relabel_bag(6, :bone),
+  :move_bag(3, 5),              // out of the context that's absorbed
+  :move_bag(5, 3),              // into it
+  :move_bag(3, 1),              // into the one that's kept
+  :move_bag(6, 3),              // to the number that it shows, which the merge makes an old one
+  :move_bag(3, 6),              // to a number of its layer that's already old
+  :move_bag(1, 3),              // to a layer that the merge makes its own
+  :relabel_bag(6, none, 3),     // with a number of its layer, either way
+  :relabel_bag(6, none, 1),     // with one that only the merge makes so
+  :relabel_bag(5, some(1), 6),  // the same, as it's moved
+  :set_material(6, :bone),
   :add_bag(6, :bone),
   :describe(3),
   :withdraw(1),   // from the context that's kept

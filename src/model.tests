@@ -31,7 +31,8 @@ pub type Action =
   | withdraw(relation: RecordId)
   | add_bag(Number, Material)
   | move_bag(RecordId, Number)
-  | relabel_bag(RecordId, Material)
+  | relabel_bag(RecordId, context: Number?, recorded_in: Number)
+  | set_material(RecordId, Material)
   | describe(Number)
   | read(Listing, Number)
 
@@ -153,7 +154,13 @@ pub fn Model.accepts(edit self, exchange: Exchange) -> Bool {
         if bag.context == context { bag } else { Bag { ..bag, context, recorded_in: number } }
       })
     }
-    :relabel_bag(id, material) => outcome == @correct_bag(by, id, bag => Bag { ..bag, material })
+    :relabel_bag(id, number, recorded_in) => {
+      context = number.map(given => @known_as(given))
+      outcome == @correct_bag(by, id, bag => {
+        Bag { ..bag, context: context else bag.context, recorded_in }
+      })
+    }
+    :set_material(id, material) => outcome == @correct_bag(by, id, bag => Bag { ..bag, material })
     :describe(number) => outcome == @describe(by, number)
     :read(listing, number) => outcome == @read(listing, number)
   }
@@ -235,8 +242,10 @@ fn Model.add_bag(edit self, by: Person, number: Int, material: Material, outcome
 fn Model.correct_bag(edit self, by: Person, id: Int, corrected: fn(Bag) -> Bag) -> Outcome {
   at = @bags.find_where(bag => bag.id == id) else return :not_found
   if not by.may_correct(@bags[at].recorded_by) { return :forbidden }
-  @bags[at] = corrected(@bags[at])
-  :bags([@bags[at]])
+  bag = corrected(@bags[at])
+  if @known_as(bag.recorded_in) != bag.context { return :conflict("other_layer") }
+  @bags[at] = bag
+  :bags([bag])
 }
 
 fn Model.describe(edit self, by: Person, number: Int) -> Outcome {

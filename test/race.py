@@ -27,8 +27,8 @@ def work(server, seed):
     for _ in range(CALLS_EACH):
         one, other = rng.sample(range(1, CONTEXTS + 1), 2)
         [kind] = rng.choices(
-            ["relate", "merge", "bag", "move", "send back", "withdraw"],
-            weights=[5, 2, 4, 3 if bags else 0, 2 if bags else 0, 1 if relations else 0],
+            ["relate", "merge", "bag", "move", "send back", "relabel", "withdraw"],
+            weights=[5, 2, 4, *([3, 2, 1] if bags else [0, 0, 0]), 1 if relations else 0],
         )
         if kind == "relate":
             method, path, body = "POST", "/relations", {"above": one, "below": other}
@@ -38,9 +38,10 @@ def work(server, seed):
             method, path, body = "POST", "/bags", {"context": one, "material": "pottery"}
         elif kind == "move":
             method, path, body = "PATCH", f"/bags/{rng.choice(list(bags))}", {"context": one}
-        elif kind == "send back":
+        elif kind in ("send back", "relabel"):
             shown = rng.choice(list(bags.values()))
-            method, path, body = "PATCH", f"/bags/{shown['id']}", {"context": shown["context"]}
+            field = "recorded_in" if kind == "relabel" else "context"
+            method, path, body = "PATCH", f"/bags/{shown['id']}", {field: shown["context"]}
         else:
             withdrawn = relations.pop(rng.randrange(len(relations)))
             method, path, body = "DELETE", f"/relations/{withdrawn}", None
@@ -70,6 +71,7 @@ assert set(outcomes) <= {
     ("bag", 201, None),
     ("move", 200, None),
     ("send back", 200, None),
+    ("relabel", 200, None),
     ("relate", 201, None),
     ("relate", 409, "loop"),
     ("relate", 409, "already_recorded"),
@@ -99,7 +101,9 @@ def current(number):
 
 
 def labels_allowed(before, body, reply):
-    """A bag has the number that it was last given, unless it was already in that layer."""
+    """A bag has the number that it was last given, unless that was a move to its own layer."""
+    if "recorded_in" in body:
+        return [body["recorded_in"]]
     number, layer = body["context"], reply["context"]
     if not before or layer not in known_as(before["context"]):
         return [number]
@@ -112,7 +116,7 @@ def labels_allowed(before, body, reply):
 
 def last_labels():
     last = {}
-    for body, reply in saved("bag", "move", "send back"):
+    for body, reply in saved("bag", "move", "send back", "relabel"):
         before = last.get(reply["id"])
         assert reply["recorded_in"] in labels_allowed(before, body, reply), (before, body, reply)
         last[reply["id"]] = reply
