@@ -693,6 +693,40 @@ test "after merges, each list gives every item once across its pages" {
   })
 }
 
+fn refused_field(reply: Reply) -> Text {
+  expect reply.status() == 400
+  reply.text_at("field")
+}
+
+test "a mistyped search for pottery is refused, and doesn't give the bone too" {
+  with_server(() => {
+    ann = record_a_bag_and_merge_twice()
+    relate_all(ann, [(5, 1)])
+    _ = add_bag(ann, 1, "bone")
+    path = "/contexts/5/bags-beneath"
+    expect refused_field(ann.get("{path}?materal=pottery")) == "materal"
+    expect refused_field(ann.get("{path}?Material=pottery")) == "Material"
+    expect refused_field(ann.get("{path}?material=")) == "material"
+    expect column(ann.get("{path}?material=pottery&limit=10&after="), "id") == [1]
+    expect column(ann.get("{path}?mat%65rial=pottery"), "id") == [1]
+    expect column(ann.get(path), "id") == [1, 2]
+  })
+}
+
+test "other lists refuse a query that they don't understand, once the caller is signed in" {
+  with_server(() => {
+    ann = record_a_bag_and_merge_twice()
+    for (path, field) in [
+      ("/contexts?trench=", "trench"),
+      ("/contexts/1/relations?material=pottery", "material"),
+      ("/trenches?limt=1", "limt"),
+    ] {
+      expect refused_field(ann.get(path)) == field
+      expect anonymous().get(path).status() == 401
+    }
+  })
+}
+
 // ## What the database keeps, whichever route writes to it
 
 test "the database itself refuses to delete anything but a relation" {
