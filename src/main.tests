@@ -11,6 +11,7 @@ import server/scenarios { Reply, TestClient, anonymous, as_user, checkpoint }
 import server/test_db
 import server/two_worlds
 import ./model { Exchange, Model, Person, Step }
+import ./fields
 
 with scenarios
 
@@ -723,6 +724,57 @@ test "other lists refuse a query that they don't understand, once the caller is 
     ] {
       expect refused_field(ann.get(path)) == field
       expect anonymous().get(path).status() == 401
+    }
+  })
+}
+
+// Each list, with a filter that it takes, if it has any.
+const every_list: List<(Text, Text)> = [
+  ("/accounts", ""),
+  ("/trenches", ""),
+  ("/contexts", "trench=1"),
+  ("/contexts/1/bags", "material=pottery"),
+  ("/contexts/1/bags-beneath", "material=pottery"),
+  ("/contexts/1/relations", ""),
+  ("/contexts/1/merges", ""),
+]
+
+// A name that some list takes, and the slips that someone might make in it.
+fn names_like(name: Str) -> List<Text> {
+  [name, name.upper_ascii(), name[1..], "{name}s", "{name} ", "{name}[]"]
+}
+
+test "every list refuses each name that it doesn't take, whatever else is sent" (
+  drawn: fields.Name,
+  value: fields.Name,
+) {
+  set_time_limit(5m)
+  with_server(() => {
+    dig(director(), 1)
+    names = ["material", "trench", "limit", "after", "number"].flat_map(names_like) + [drawn]
+    for (path, filter) in every_list {
+      good = "limit=5&after=&{filter}"
+      expect director().get("{path}?{good}").status() == 200
+      for name in names.filter(name => not ["limit", "after", filter.cut('=').0].has(name)) {
+        unknown = name.percent_encode()
+        for query in [unknown, "{good}&{unknown}={value.percent_encode()}", "{unknown}=&{good}"] {
+          expect refused_field(director().get("{path}?{query}")) == name
+        }
+      }
+    }
+  })
+}
+
+test "every list refuses an empty filter, and one that has no name" {
+  with_server(() => {
+    dig(director(), 1)
+    for (path, filter) in every_list {
+      expect director().get("{path}?=pottery").status() == 400
+      (name, _) = filter.cut('=')
+      if name.is_empty() { continue }
+      for query in [name[..], "{name}=", "limit=5&{name}=", "{filter}&{name}="] {
+        expect refused_field(director().get("{path}?{query}")) == name
+      }
     }
   })
 }
