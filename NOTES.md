@@ -20,6 +20,7 @@ The spec is silent on these. Each has the answer that the program gives today, a
 8. Only the reply that issues a token shows it. It's never stored or logged.
 9. A bag's label (`recorded_in`) changes only when a correction gives it a new one or moves it to another layer, however many merges come before that correction or at the same time.
 10. A bag's label is always a number of the one layer that it's in.
+11. No list is given for a request with a filter that was ignored.
 
 ## Other rules
 - The register gives out context numbers, across the whole site. A number is never used again, and one may be skipped.
@@ -33,6 +34,7 @@ The spec is silent on these. Each has the answer that the program gives today, a
 - Merging a context with itself, or with one that it has already been merged with, gets 409 `same_context`.
 - A loop's chain is one of the shortest, and has the contexts' current numbers.
 - A request that names a trench, a context or a bag that doesn't exist gets 404, even if that's in its body.
+- Only lists refuse a query parameter that they don't take. One with no name, as in `?=pottery`, gets a 400 with no `field`.
 - Each page of a list shows the register as it is then, so a change between two pages may be missed.
 - A request that's already under way when its token is revoked or replaced may still be saved.
 - There's one director, who signs in by ADMIN_TOKEN alone. An account's role doesn't change.

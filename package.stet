@@ -8,3 +8,6 @@ limits src/main.stet
   // One file says which rows a statement can reach. Plain SQL can reach any.
   only src/access may use server/tables
   nobody may use db.unchecked
+
+  // A list gets its page from `fields.ListQuery`, which refuses a query that it doesn't understand.
+  only src/fields may use owned.Wanted.page, http.Request.any_sent

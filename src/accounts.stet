@@ -8,7 +8,7 @@ import server/http { Created }
 import server/row
 import server/verbs { Verbs }
 import ./access { Director, Member, Person, Role }
-import ./fields { Name, Paging }
+import ./fields { ListQuery, Name, NoFilter }
 
 pub fn add_routes(edit router: http.Router<Text>) {
   router.read("GET /accounts", list_accounts)
@@ -19,8 +19,8 @@ pub fn add_routes(edit router: http.Router<Text>) {
   router.change("DELETE /accounts/:id/token", revoke_token, key: :ignored)
 }
 
-fn list_accounts(member: Member, paging: Paging) -> Page<Person> {
-  db.page<Person>(access.people(member), "id", paging.page())
+fn list_accounts(member: Member, query: ListQuery<NoFilter>) -> Page<Person> {
+  db.page<Person>(access.people(member), "id", query.page)
 }
 
 data NewAccount is Json { name: Name, role: Role }

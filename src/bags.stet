@@ -9,7 +9,7 @@ import server/row_ids { Id }
 import server/verbs { Verbs }
 import ./access { Bags, Member }
 import ./contexts
-import ./fields { Description, Paging }
+import ./fields { Description, ListQuery }
 import ./relations
 
 pub fn add_routes(edit router: http.Router<Text>) {
@@ -126,16 +126,10 @@ fn Filter.narrow(self, take rows: sql.Rows<Bags>) -> sql.Rows<Bags> {
   rows.where("material = {material}")
 }
 
-fn list_bags(
-  member: Member,
-  edit tx: Tx,
-  number: Int,
-  filter: Filter,
-  paging: Paging,
-) -> Page<Bag> {
+fn list_bags(member: Member, edit tx: Tx, number: Int, query: ListQuery<Filter>) -> Page<Bag> {
   context = contexts.current_number(member, edit tx, number)
   rows = access.bags(member).where("context = {context}")
-  tx.page<Bag>(filter.narrow(rows), "id", paging.page())
+  tx.page<Bag>(query.filter.narrow(rows), "id", query.page)
 }
 
 // The bags of every lower context, however far down and in whichever trench.
@@ -143,8 +137,7 @@ fn list_bags_beneath(
   member: Member,
   edit tx: Tx,
   number: Int,
-  filter: Filter,
-  paging: Paging,
+  query: ListQuery<Filter>,
 ) -> Page<Bag> {
   // It searches beneath the layer that was asked for, and no other.
   claim if succeeds { relations.beneath called }
@@ -162,5 +155,5 @@ fn list_bags_beneath(
     (context in (select unnest(array(select beneath.number from {lower} beneath)))) is true
     """)
 
-  tx.page<Bag>(filter.narrow(rows), "id", paging.page())
+  tx.page<Bag>(query.filter.narrow(rows), "id", query.page)
 }

@@ -9,7 +9,7 @@ import server/row
 import server/row_ids { Id }
 import server/verbs { Verbs }
 import ./access { Contexts, Member }
-import ./fields { Description, Paging }
+import ./fields { Description, ListQuery }
 import ./trenches
 
 pub fn add_routes(edit router: http.Router<Text>) {
@@ -32,14 +32,14 @@ Context is Json { writes_null = true }
 
 data Filter is http.Query { trench: Int? = none }
 
-fn list_contexts(member: Member, edit tx: Tx, filter: Filter, paging: Paging) -> Page<Context> {
+fn list_contexts(member: Member, edit tx: Tx, query: ListQuery<Filter>) -> Page<Context> {
   var rows = access.contexts(member)
-  if filter.trench is some(trench) {
+  if query.filter.trench is some(trench) {
     trenches.must_exist(member, edit tx, trench)
     rows = rows.where("trench = {trench}")
   }
 
-  tx.page<Context>(rows, "number", paging.page())
+  tx.page<Context>(rows, "number", query.page)
 }
 
 fn show_context(member: Member, number: Int) -> Context {

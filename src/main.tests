@@ -932,6 +932,13 @@ fn set_up_team(name: Str) -> Customer {
   relate_all(supervisor, [(numbers[0], numbers[1]), (numbers[1], numbers[2])])
   for number in numbers { _ = add_bag(supervisor, number) }
   _ = merge(supervisor, numbers[0], numbers[3])
+
+  // The tests can't make up a `ListQuery`, so these give them some to copy.
+  _ = digger.get("/contexts?trench={trench}&limit=2&after=")
+  for list in ["bags", "bags-beneath"] {
+    _ = digger.get("/contexts/{numbers[0]}/{list}?material=pottery&limit=2&after=")
+  }
+
   Customer {
     people: [director(), supervisor, digger],
     refused: [

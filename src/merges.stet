@@ -9,7 +9,7 @@ import server/row_ids { Id }
 import server/verbs { Verbs }
 import ./access { Member, Merges, Supervisor }
 import ./contexts
-import ./fields { Description, Paging }
+import ./fields { Description, ListQuery, NoFilter }
 import ./loops
 import ./matrix { leads_down }
 import ./relations
@@ -94,12 +94,17 @@ fn save(supervisor: Supervisor, edit tx: Tx, kept: Int, absorbed: Int, reason: S
 }
 
 // Every merge that went to make this context's layer, oldest first.
-fn list_merges(member: Member, edit tx: Tx, number: Int, paging: Paging) -> Page<Merge> {
+fn list_merges(
+  member: Member,
+  edit tx: Tx,
+  number: Int,
+  query: ListQuery<NoFilter>,
+) -> Page<Merge> {
   context = contexts.current_number(member, edit tx, number)
   rows = access.merges(member).where("""
     absorbed in (
       select context.number from {access.contexts(member)} where context.merged_into = {context})
     """)
 
-  tx.page<Merge>(rows, "id", paging.page())
+  tx.page<Merge>(rows, "id", query.page)
 }

@@ -8,7 +8,7 @@ import server/row
 import server/verbs { Verbs }
 import ./access { Member }
 import ./contexts
-import ./fields { Paging }
+import ./fields { ListQuery, NoFilter }
 import ./loops
 import ./matrix { Relation, leads_down }
 
@@ -95,10 +95,15 @@ fn withdraw_relation(member: Member, edit tx: Tx, id: Int) {
   tx.delete(access.relations_to_write(member), record)
 }
 
-fn list_relations(member: Member, edit tx: Tx, number: Int, paging: Paging) -> Page<Record> {
+fn list_relations(
+  member: Member,
+  edit tx: Tx,
+  number: Int,
+  query: ListQuery<NoFilter>,
+) -> Page<Record> {
   context = contexts.current_number(member, edit tx, number)
   rows = access.relations(member).where_any(["above = {context}", "below = {context}"])
-  tx.page<Record>(rows, "id", paging.page())
+  tx.page<Record>(rows, "id", query.page)
 }
 
 // ## Walking down

@@ -7,7 +7,7 @@ import server/http { Created }
 import server/row_ids { Id }
 import server/verbs { Verbs }
 import ./access { Member, Trenches }
-import ./fields { Name, Paging }
+import ./fields { ListQuery, Name, NoFilter }
 
 pub fn add_routes(edit router: http.Router<Text>) {
   router.read("GET /trenches", list_trenches)
@@ -17,8 +17,8 @@ pub fn add_routes(edit router: http.Router<Text>) {
 data NewTrench is Json { name: Name }
 data Trench is Json, Row { id: Id<Trenches>, name: Text }
 
-fn list_trenches(member: Member, paging: Paging) -> Page<Trench> {
-  db.page<Trench>(access.trenches(member), "id", paging.page())
+fn list_trenches(member: Member, query: ListQuery<NoFilter>) -> Page<Trench> {
+  db.page<Trench>(access.trenches(member), "id", query.page)
 }
 
 fn add_trench(member: Member, edit tx: Tx, new: NewTrench) -> Created<Trench> {

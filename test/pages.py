@@ -63,10 +63,10 @@ with serving() as server:
     # First as Postgres plans for tables that it hasn't measured yet, and then for those it has.
     for _ in range(2):
         for top, end in [(TREE, WIDE), (WIDE, MERGED)]:
-            path = f"/contexts/{top}/bags-beneath?material="
-            read(server, f"{path}pottery", "context", range(top + 1, end, 10))
+            path = f"/contexts/{top}/bags-beneath?"
+            read(server, f"{path}material=pottery", "context", range(top + 1, end, 10))
             read(server, path, "context", range(top + 1, end, 10))
-            read(server, f"{path}glass", "context", [])
+            read(server, f"{path}material=glass", "context", [])
         read(server, f"/contexts/{WIDE}/relations?", "below", range(WIDE + 1, MERGED))
         read(server, f"/contexts/{MERGED}/bags?", "recorded_in", range(MERGED + 1, END, 10))
         read(server, f"/contexts/{MERGED}/merges?", "absorbed", range(MERGED + 1, END))
