@@ -1,13 +1,7 @@
 # Notes
 
 ## Open questions
-The spec is silent on these. Each has the answer that the program gives today, and REVIEWS.md lists more for the owner to decide.
-
-- **Can two contexts be merged if one is recorded directly above the other?** No. A merge carries over every relation, so that one would put the layer above itself. The relation has to be withdrawn first.
-- **Can a merge be undone?** No route does that. A merge erases nothing, so one could be added, along with new rules for the history in the database.
-- **Is a context's own pottery "beneath" it?** No. Only the bags of lower contexts are listed.
-- **Who may correct a mistake?** Whoever made the record, or a supervisor.
-- **Who hands out tokens?** Only the site director, who is a supervisor too.
+None.
 
 ## Rules that must always hold
 1. No context is ever above itself, through any chain of relations, even when two people save at once.
@@ -23,6 +17,11 @@ The spec is silent on these. Each has the answer that the program gives today, a
 11. No list is given for a request with a filter that was ignored.
 
 ## Other rules
+- Two contexts can't be merged while one is recorded directly above the other, since that would put the layer above itself. The relation has to be withdrawn first.
+- For now, a merge can't be undone.
+- A context's own pottery isn't beneath it. Only the bags of lower contexts are listed.
+- A record is corrected by whoever made it, or by a supervisor.
+- Only the director hands out tokens.
 - The register gives out context numbers, across the whole site. A number is never used again, and one may be skipped.
 - A withdrawn relation is deleted. A correction keeps no copy of what it replaced, and doesn't change who made the record or when.
 - A refused correction changes no field. A null for any of a bag's fields gets 400.

@@ -21,7 +21,7 @@ All four have since been fixed, and claims now rule out the first three slips ab
 4. **A trench that doesn't exist looks like an empty one.** `GET /contexts?trench=999` should get 404, as NOTES.md says of any request that names such a trench. It got 200 and an empty list.
 
 ### For the owner to decide
-Each of these was seen, and is left as it is.
+The owner has since had the last of these fixed, and decided that the rest stay as they are.
 - **An `Idempotency-Key` lasts a day.** A device that loses a reply and retries after a weekend records the bag twice, and no bag can be deleted. A unique bag number from the label would prevent that.
 - **A mistaken merge is permanent.** One mistyped number joins two layers for good. If it's an old number, the whole layer that it's now part of is merged.
 - **A context's trench and a trench's name can't be corrected,** and a bag or a context that was entered twice can't be struck out.
