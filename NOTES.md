@@ -6,19 +6,24 @@ None.
 ## Rules that must always hold
 1. No context is ever above itself, through any chain of relations, even when two people save at once.
 2. Every bag belongs to exactly one context.
-3. A merge loses nothing: the context that's kept has all the bags and relations of both, and the old number still leads to it.
+3. A merge loses nothing: while it stands, the context that's kept has all the bags and relations of both, and the old number still leads to it.
 4. A merge that would make a loop changes nothing, and shows a chain that's really in the register.
-5. Only a supervisor can merge, and nobody without a token can read or write the register.
+5. Only a supervisor can merge or undo a merge, and nobody without a token can read or write the register.
 6. Asking for the pottery beneath a context gives every such bag once, however far down and in whichever trench, and no other bag.
-7. Trenches, contexts, bags, accounts and merges are never deleted. The history has every merge that was made and no other, and is never rewritten.
+7. Trenches, contexts, bags, accounts and merges are never deleted. The history has every merge and every undo that was made, and no other. A merge is undone once at most, its other fields never change, and an undo is never rewritten or taken back.
 8. Only the reply that issues a token shows it. It's never stored or logged.
-9. A bag's label (`recorded_in`) changes only when a correction gives it a new one or moves it to another layer, however many merges come before that correction or at the same time.
+9. A bag's label (`recorded_in`) changes only when a correction gives it a new one or moves it to another layer, however many merges and undos come before that correction or at the same time.
 10. A bag's label is always a number of the one layer that it's in.
 11. No list is given for a request with a filter that was ignored.
+12. The layers are always exactly what the merges that stand make them, followed from `absorbed` to `kept`, even when undos, merges and other saves come at once.
+13. An undo loses no bag and no relation. Each bag goes with its label, and each end of a relation with the number that it was recorded with.
+14. A merge that's followed at once by its undo leaves every answer as it was, apart from the history.
 
 ## Other rules
 - Two contexts can't be merged while one is recorded directly above the other, since that would put the layer above itself. The relation has to be withdrawn first.
-- For now, a merge can't be undone.
+- Any merge that stands can be undone, in any order, by any supervisor. One that's already undone gets 409 `already_undone`.
+- A layer's history has each merge whose `kept` or `absorbed` is one of its numbers, so an undone merge shows on both sides.
+- A merge's lists to check have what was recorded later than `merged_at` and no later than any `undone_at`, and is now in the layer of its `kept` or its `absorbed`.
 - A context's own pottery isn't beneath it. Only the bags of lower contexts are listed.
 - A record is corrected by whoever made it, or by a supervisor.
 - Only the director hands out tokens.
@@ -30,9 +35,9 @@ None.
 - A name has 1 to 100 characters and isn't blank. A description or a reason has up to 4,000.
 - Recording a relation that's already there gets 409 `already_recorded`. One that only follows from others is accepted.
 - If both contexts of a merge had a relation with a third, both records stay. The two layers are related until both are withdrawn.
-- Merging a context with itself, or with one that it has already been merged with, gets 409 `same_context`.
+- Merging a context with itself, or with another number of its own layer, gets 409 `same_context`.
 - A loop's chain is one of the shortest, and has the contexts' current numbers.
-- A request that names a trench, a context or a bag that doesn't exist gets 404, even if that's in its body.
+- A request that names a trench, a context, a bag or a merge that doesn't exist gets 404, even if that's in its body.
 - Only lists refuse a query parameter that they don't take. One with no name, as in `?=pottery`, gets a 400 with no `field`.
 - Each page of a list shows the register as it is then, so a change between two pages may be missed.
 - A request that's already under way when its token is revoked or replaced may still be saved.
