@@ -231,5 +231,84 @@ pub Migrations is db.Schema {
       "index_relation_by_recorded_below",
       "create index concurrently if not exists relation_by_recorded_below on relation (recorded_below, below)",
     ),
+    // A merge stands until it's undone. Its row stays, so a context may be absorbed many times, but
+    // only by one merge that stands. That index isn't a partial one, which Postgres would take for
+    // tiny until it had measured the table, and scan whole at each step of a walk.
+    //
+    // `n_distinct` is as for the relations. It only counts once the table is measured again.
+    db.step(
+      "add_undo_to_merge",
+      """
+        alter table context_merge
+          add column undone_by bigint references account,
+          add column undone_at timestamptz,
+          add column undo_reason text,
+          add constraint undo_is_recorded_whole
+            check (num_nulls(undone_by, undone_at, undo_reason) in (0, 3)),
+          drop constraint context_merge_absorbed_key,
+          alter column kept set (n_distinct = -0.5);
+        create unique index one_standing_merge
+          on context_merge (absorbed, nullif(undone_at is null, false));
+        create index merge_by_kept on context_merge (kept);
+        do $$ begin
+          if exists (select from pg_stats where tablename = 'context_merge') then
+            analyze context_merge;
+          end if;
+        end $$
+        """,
+    ),
+    // With `merge_in_the_history_was_made`, the next three keep the layers exactly what the merges
+    // that stand make them. A context that's renumbered has to agree with the one that it was
+    // merged into, and with each that was merged into it.
+    db_rules.on_update(
+      "context_follows_standing_merges",
+      "context",
+      """
+        new.current_number = old.current_number or (
+          new.merged_into is not distinct from (
+            select (select current_number from context where number = context_merge.kept)
+            from context_merge where absorbed = new.number and undone_at is null)
+          and not exists (
+            select 1 from context_merge
+            where kept = new.number and undone_at is null
+              and new.current_number
+                <> (select current_number from context where number = context_merge.absorbed)))
+        """,
+    ),
+    // If it kept an old number, merges could go round in a ring, which agrees with any layer.
+    db_rules.on_insert(
+      "new_merge_stands_and_keeps_a_layer",
+      "context_merge",
+      """
+        new.undone_at is null
+          and not exists (select 1 from context_merge where absorbed = new.kept and undone_at is null)
+        """,
+    ),
+    db_rules.on_update(
+      "undo_in_the_history_was_made",
+      "context_merge",
+      "new.undone_at is null or (select merged_into is null from context where number = new.absorbed)",
+    ),
+    db_rules.on_update(
+      "undo_is_by_a_supervisor",
+      "context_merge",
+      """
+        new.undone_by is null or exists (
+          select 1 from account where id = new.undone_by and role in ('supervisor', 'director'))
+        """,
+    ),
+    db_rules.on_update(
+      "merge_only_changes_by_one_undo",
+      "context_merge",
+      """
+        old.undone_at is null and new.undone_at is not null
+          and (new.id, new.kept, new.absorbed, new.reason, new.merged_by, new.merged_at)
+            = (old.id, old.kept, old.absorbed, old.reason, old.merged_by, old.merged_at)
+        """,
+    ),
+    // Each of these would refuse an undo, and those above take their place.
+    db_rules.drop("merge_is_in_the_history"),
+    db_rules.drop("merged_context_stays_merged"),
+    db_rules.drop("merge_is_never_rewritten"),
   ]
 }

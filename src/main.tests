@@ -422,7 +422,7 @@ test "the database itself refuses a bad merge, or a bag with no context" {
     expect refusal_of_merge(1, 2, by: 1).contains("merge_makes_no_loop")
     expect refusal_of_merge(4, 5, by: 2).contains("merge_is_by_a_supervisor")
     unrecorded = refusal_of("update context set merged_into = 4 where number = 5")
-    expect unrecorded.contains("merge_is_in_the_history")
+    expect unrecorded.contains("context_follows_standing_merges")
     expect refusal_of_merge(4, 5, by: 1) == "it was saved"
 
     // Nothing can be left behind in a context that has been merged away.
@@ -812,7 +812,7 @@ test "the database itself keeps the history of merges true" {
     before = stored_rows()
 
     rewritten = refusal_of("update context_merge set reason = 'A whim'")
-    expect rewritten.contains("merge_is_never_rewritten")
+    expect rewritten.contains("merge_only_changes_by_one_undo")
 
     invented = refusal_of(
       "insert into context_merge (kept, absorbed, reason, merged_by) values (3, 4, '', 1)"
@@ -830,8 +830,78 @@ test "the database itself keeps the history of merges true" {
         update context set merged_into = case when number = 1 then 2 end where number in (1, 2))
       insert into context_merge (kept, absorbed, reason, merged_by) values (2, 1, '', 1)
       """)
-    expect reversed.contains("merged_context_stays_merged")
+    expect reversed.contains("context_follows_standing_merges")
+
+    // These two merges would each lead to the other, and neither to context 3.
+    ring = refusal_of("""
+      with renumbered as (update context set merged_into = 3 where number in (1, 2))
+      insert into context_merge (kept, absorbed, reason, merged_by) values (2, 1, '', 1)
+      """)
+    expect ring.contains("new_merge_stands_and_keeps_a_layer")
+
+    repeated = refusal_of(
+      "insert into context_merge (kept, absorbed, reason, merged_by) values (1, 2, '', 1)"
+    )
+    expect repeated.contains("one_standing_merge")
+
+    never_stood = refusal_of("""
+      insert into context_merge (kept, absorbed, reason, merged_by, undone_by, undone_at, undo_reason)
+      values (1, 2, '', 1, 1, now(), '')
+      """)
+    expect never_stood.contains("new_merge_stands_and_keeps_a_layer")
     expect stored_rows() == before
+  })
+}
+
+// Marks a merge as undone, and renumbers the contexts in `layer` as the first of them.
+fn refusal_of_undo(id: Int, layer: [Int], by: Int = 1, reason: Str = "One floor") -> Text {
+  refusal_of("""
+    with renumbered as (
+      update context set merged_into = nullif(({layer}::int8[])[1], number)
+      where number = any({layer}))
+    update context_merge set undone_by = {by}, undone_at = now(), undo_reason = '', reason = {reason}
+    where id = {id}
+    """)
+}
+
+test "the database itself keeps the layers what the merges that stand make them" {
+  with_server(() => {
+    dig(director(), 4)
+    for (keep, absorb) in [(2, 3), (1, 2), (1, 4)] {
+      expect merge(director(), keep, absorb).status() == 201
+    }
+
+    expect refusal_of_undo(2, []).contains("undo_in_the_history_was_made")
+    unrecorded = refusal_of("update context set merged_into = null where number = 4")
+    expect unrecorded.contains("context_follows_standing_merges")
+
+    // Context 3 has to come back with 2, and 4 has to stay.
+    expect refusal_of_undo(2, [2]).contains("context_follows_standing_merges")
+    expect refusal_of_undo(2, [2, 3, 4]).contains("context_follows_standing_merges")
+    expect refusal_of_undo(2, [2, 3]) == "it was saved"
+
+    // A merge that's been undone doesn't count for another.
+    again = refusal_of("update context set merged_into = 1 where number in (2, 3)")
+    expect again.contains("context_follows_standing_merges")
+  })
+}
+
+test "the database itself lets a supervisor undo a merge once, and nothing more" {
+  with_server(() => {
+    dig(join("ann"), 2)
+    expect merge(director(), 1, 2).status() == 201
+    expect refusal_of_undo(1, [2], by: 2).contains("undo_is_by_a_supervisor")
+    expect refusal_of_undo(1, [2], reason: "A whim").contains("merge_only_changes_by_one_undo")
+    expect refusal_of("update context_merge set undone_by = 1").contains("undo_is_recorded_whole")
+    expect refusal_of_undo(1, [2]) == "it was saved"
+
+    rewritten = refusal_of("update context_merge set undo_reason = 'A whim'")
+    taken_back =
+      refusal_of("update context_merge set undone_by = null, undone_at = null, undo_reason = null")
+
+    for refusal in [refusal_of_undo(1, [2]), rewritten, taken_back] {
+      expect refusal.contains("merge_only_changes_by_one_undo")
+    }
   })
 }
 
