@@ -22,6 +22,8 @@ None.
 ## Other rules
 - Two contexts can't be merged while one is recorded directly above the other, since that would put the layer above itself. The relation has to be withdrawn first.
 - Any merge that stands can be undone, in any order, by any supervisor. One that's already undone gets 409 `already_undone`.
+- An undo with no body is taken as one with no reason. A null `reason` gets 400.
+- A write that's repeated with its `Idempotency-Key` gets its first reply, even if a merge that it shows has since been undone.
 - A layer's history has each merge whose `kept` or `absorbed` is one of its numbers, so an undone merge shows on both sides.
 - A merge's lists to check have what was recorded later than `merged_at` and no later than any `undone_at`, and is now in the layer of its `kept` or its `absorbed`.
 - A context's own pottery isn't beneath it. Only the bags of lower contexts are listed.

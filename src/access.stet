@@ -135,7 +135,7 @@ pub fn relations(_: Member) -> sql.Rows<Relations> { Relations.rows().read_only(
 pub fn relations_to_write(_: Member) -> sql.Writable<Relations, sql.Everyone> { Relations.rows() }
 
 // ## Merges
-// Anyone may read them, and only a supervisor may add one.
+// Anyone may read them, and only a supervisor may add or undo one.
 
 pub type Merges {}
 Merges is tables.Shared { name = "context_merge" }
@@ -148,3 +148,5 @@ pub Merges is row_ids.Table {
 pub fn merges(_: Member) -> sql.Rows<Merges> { Merges.rows().read_only() }
 
 pub fn merges_to_add(_: Supervisor) -> sql.Writable<Merges, sql.Everyone> { Merges.rows() }
+
+pub fn merges_to_undo(_: Supervisor) -> sql.Writable<Merges, sql.Everyone> { Merges.rows() }

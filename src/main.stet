@@ -45,12 +45,14 @@ claim before merges.save(_, _, kept, absorbed, _) inside db.change {
 // Nothing else writes to these tables, so a new route can't go round those checks unnoticed.
 claim never uses access.relations_to_write except [relations.save, relations.withdraw_relation]
 claim never uses access.merges_to_add except [merges.save]
+claim never uses access.merges_to_undo except [merges.save_undo]
 claim never uses access.bags_to_write except [bags.add_bag, bags.correct_bag]
 
 claim never uses access.contexts_to_write except [
   contexts.add_context,
   contexts.correct_context,
   merges.save,
+  merges.save_undo,
 ]
 
 // The search for finds starts from the number that its context is now known by. No relation has an

@@ -623,6 +623,101 @@ test "a context's description can be corrected, and nothing else about it" {
   })
 }
 
+// ## Undoing a merge
+
+fn undo(client: TestClient, id: Int, reason: Str = "Two floors") -> Reply {
+  client.post("/merges/{id}/undo", json.object().text("reason", reason).finish())
+}
+
+fn merged_into(client: TestClient, context: Int) -> Int? {
+  json.decode<Int?>(client.get("/contexts/{context}").json_at("merged_into"))
+}
+
+fn history_of(client: TestClient, context: Int) -> List<Int> {
+  column(client.get("/contexts/{context}/merges"), "id")
+}
+
+test "any supervisor can undo a merge, once, and a refusal changes nothing" {
+  with_server(() => {
+    (ann, sue) = (join("ann"), join("sue", :supervisor))
+    dig(ann, 2)
+    made = merge(director(), 1, 2)
+    for field in ["undone_by", "undone_at", "undo_reason"] { expect made.json_at(field) == "null" }
+
+    standing = stored_rows()
+    expect undo(anonymous(), 1).status() == 401 and undo(ann, 1).status() == 403
+    expect undo(ann, 2).status() == 403 and undo(sue, 2).status() == 404
+    expect undo(sue, 1, "é".repeat(4001)).status() == 400
+    expect sue.post("/merges/1/undo", `{"reason":null}`).status() == 400
+    expect stored_rows() == standing
+
+    scenarios.wait(1h)
+    undone = undo(sue, 1, "é".repeat(4000))
+    expect undone.status() == 200 and undone.int_at("undone_by") == 3
+    expect undone.text_at("undo_reason") == "é".repeat(4000)
+    stood_for = json.decode<Moment>(undone.json_at("undone_at"))
+      - json.decode<Moment>(made.json_at("merged_at"))
+    expect 1h <= stood_for < 61m
+    for field in ["id", "kept", "absorbed", "reason", "merged_by", "merged_at"] {
+      expect undone.json_at(field) == made.json_at(field)
+    }
+
+    parted = stored_rows()
+    again = undo(director(), 1)
+    expect again.status() == 409 and again.text_at("code") == "already_undone"
+    expect stored_rows() == parted
+    for number in [1, 2] {
+      expect ann.get("/contexts/{number}/merges").json_at("items") == "[{undone.body}]"
+    }
+  })
+}
+
+test "an undo needs no reason" {
+  with_server(() => {
+    dig(director(), 2)
+    for body in [`{}`, ""] {
+      id = merge(director(), 1, 2).int_at("id")
+      expect director().post("/merges/{id}/undo", body).text_at("undo_reason") == ""
+    }
+  })
+}
+
+test "an undo brings back all that's still merged into the context, and nothing else" {
+  with_server(() => {
+    client = director()
+    dig(client, 6)
+    for (keep, absorb) in [(4, 5), (3, 4), (3, 6), (2, 3), (1, 2)] {
+      expect merge(client, keep, absorb).status() == 201
+    }
+
+    expect undo(client, 3).status() == 200 and undo(client, 4).status() == 200
+    expect [1, 2, 3, 4, 5, 6].map(number => merged_into(client, number) else number)
+      == [1, 1, 3, 3, 3, 6]
+    expect history_of(client, 2) == [4, 5] and history_of(client, 5) == [1, 2, 3, 4]
+  })
+}
+
+test "once a merge is undone, a correction that names the other context moves the bag" {
+  with_server(() => {
+    ann = record_a_bag_and_merge_twice()
+    expect undo(director(), 1).status() == 200
+    expect place_of(ann.get("/bags/1")) == (3, 3)
+    expect ann.patch("/bags/1", `{"recorded_in":2}`).text_at("code") == "other_layer"
+    expect place_of(ann.patch("/bags/1", `{"context":2}`)) == (1, 2)
+  })
+}
+
+test "a retry of a merge or an undo doesn't do it again" {
+  with_server(() => {
+    dig(director(), 2)
+    (merger, undoer) = (keyed(director(), "merge"), keyed(director(), "undo"))
+    (made, undone) = (merge(merger, 1, 2), undo(undoer, 1))
+    expect merge(merger, 1, 2).body == made.body and merged_into(director(), 2) is none
+    expect merge(director(), 1, 2).int_at("id") == 2
+    expect undo(undoer, 1).body == undone.body and merged_into(director(), 2) == 1
+  })
+}
+
 // ## Limits and lists
 
 test "a name has up to 100 characters, and a description or a reason up to 4,000" {
@@ -662,6 +757,7 @@ const places_that_name_a_record: List<(Text, Text, Text)> = [
   ("DELETE", "/relations/N", ""),
   ("POST", "/merges", `{"keep":N,"absorb":4}`),
   ("POST", "/merges", `{"keep":5,"absorb":N}`),
+  ("POST", "/merges/N/undo", `{}`),
 ]
 
 test "a request that names a record gets 404 just when there's no such record" {
@@ -988,6 +1084,31 @@ test "a register that was in use before these rules is kept, and gets them" {
   })
 }
 
+test "a merge that was made before there were undos can be undone" {
+  before_undos = database.Migrations.steps[..32]
+  old_rows: List<Sql> = [
+    "insert into trench (name) values ('North')",
+    "insert into context (trench, description, recorded_by) select 1, '', 1 from generate_series(1, 3)",
+    """
+      with renumbered as (update context set merged_into = 2 where number = 3)
+      insert into context_merge (kept, absorbed, reason, merged_by) values (2, 3, '', 1)
+      """,
+    """
+      with renumbered as (update context set merged_into = 1 where number in (2, 3))
+      insert into context_merge (kept, absorbed, reason, merged_by) values (1, 2, '', 1)
+      """,
+    "insert into bag (context, recorded_in, material, description, recorded_by) values (1, 3, 'pottery', '', 1)",
+    "analyze context_merge",
+  ]
+
+  test_db.run(main, before_undos, inserts: old_rows, () => {
+    expect director().get("/contexts/1/merges").json_at("items.1.undone_at") == "null"
+    expect undo(director(), 2).status() == 200
+    expect place_of(director().get("/bags/1")) == (2, 3)
+    expect merge(director(), 1, 3).int_at("absorbed") == 2
+  })
+}
+
 // ## Every route
 
 fn set_up_team(name: Str) -> Customer {
@@ -1002,6 +1123,7 @@ fn set_up_team(name: Str) -> Customer {
   relate_all(supervisor, [(numbers[0], numbers[1]), (numbers[1], numbers[2])])
   for number in numbers { _ = add_bag(supervisor, number) }
   _ = merge(supervisor, numbers[0], numbers[3])
+  _ = undo(supervisor, merge(supervisor, numbers[4], numbers[5]).int_at("id"))
 
   // The tests can't make up a `ListQuery`, so these give them some to copy.
   _ = digger.get("/contexts?trench={trench}&limit=2&after=")
@@ -1013,6 +1135,7 @@ fn set_up_team(name: Str) -> Customer {
     people: [director(), supervisor, digger],
     refused: [
       (digger, "POST /merges"),
+      (digger, "POST /merges/:id/undo"),
       (digger, "POST /accounts"),
       (supervisor, "POST /accounts"),
       (digger, "/accounts/:id/token"),
@@ -1131,6 +1254,7 @@ fn send(client: TestClient, step: Step) -> Reply {
   match step.action {
     :relate(above, below) => relate(client, above, below)
     :merge(keep, absorb) => merge(client, keep, absorb, reason: step.by.name)
+    :undo(id) => undo(client, id, reason: "{step.by.name} undid it")
     :withdraw(id) => client.delete("/relations/{id}")
     :add_bag(number, material) => {
       body = json.object().int("context", number).text("material", material.name)
@@ -1179,7 +1303,7 @@ fn outcome_of(action: model.Action, reply: Reply) -> model.Outcome {
 
   match action {
     :relate(_, _) => :relations([json.decode<model.Relation>(reply.body)])
-    :merge(_, _) => :merges([json.decode<model.Merge>(reply.body)])
+    :merge(_, _) | :undo(_) => :merges([json.decode<model.Merge>(reply.body)])
     :withdraw(_) => :withdrawn
     :add_bag(_, _) | :move_bag(_, _) | :relabel_bag(_, _, _) | :set_material(_, _) =>
       :bags([json.decode<model.Bag>(reply.body)])
@@ -1356,6 +1480,7 @@ const rivals_of_a_merge: List<model.Action> = [
   :merge(3, 5),
   :merge(1, 5),
   :merge(5, 1),
+  :undo(1),  // which takes a number out of the layer that's absorbed
   :read(:pottery_beneath, 3),
   :read(:merges, 6),
   :read(:relations, 3),

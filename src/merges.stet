@@ -1,4 +1,4 @@
-// Merging two contexts that prove to be one layer, and the history of those merges.
+// Merging two contexts that prove to be one layer, undoing that, and the history of both.
 import error
 import json { Json }
 import sql { Row }
@@ -16,17 +16,24 @@ import ./relations
 
 pub fn add_routes(edit router: http.Router<Text>) {
   router.change("POST /merges", merge)
+  router.change("POST /merges/:id/undo", undo)
   router.query("GET /contexts/:number/merges", list_merges)
 }
 
-data Merge is Json, Row {
+// The last three fields are none while it stands.
+data Merge is Row {
   id: Id<Merges>,
   kept: Int,
   absorbed: Int,
   reason: Text,
   merged_by: Int,
   merged_at: Moment,
+  undone_by: Int?,
+  undone_at: Moment?,
+  undo_reason: Text?,
 }
+
+Merge is Json { writes_null = true }
 
 data NewMerge is Json { keep: Int, absorb: Int, reason: Description = "" }
 
@@ -93,7 +100,74 @@ fn save(supervisor: Supervisor, edit tx: Tx, kept: Int, absorbed: Int, reason: S
     """))
 }
 
-// Every merge that went to make this context's layer, oldest first.
+data Undo is Json { reason: Description = "" }
+
+// This needs no check for loops. A loop among the parted layers would have been one before.
+fn undo(
+  supervisor: Supervisor,
+  edit tx: Tx,
+  id: Int,
+  body: http.Later<http.Body>,
+  fields: http.Later<Undo>,
+) -> Merge {
+  // Only the foreign keys carry bags and relations back, and they can't lose one.
+  claim never uses access.bags_to_write
+  claim never uses access.relations_to_write
+
+  // It undoes the merge that was asked for, and only if that still stands.
+  claim before save_undo(_, _, undone, _) {
+    find(id: id) returned undone and undone.undone_at is none
+  }
+
+  // Its one field is optional, so the whole body is.
+  reason = if body.read().bytes.is_empty() { "" } else { fields.read().reason }
+  standing = find(supervisor.caller, edit tx, id)
+  if standing.undone_at is not none {
+    fail error.conflict("merge {id} has already been undone", code: "already_undone")
+  }
+
+  save_undo(supervisor, edit tx, standing, reason)
+}
+
+fn find(member: Member, edit tx: Tx, id: Int) -> Merge {
+  tx.find<Merge>(access.merges(member), id) else fail error.not_found("there's no merge {id}")
+}
+
+fn save_undo(supervisor: Supervisor, edit tx: Tx, undone: Merge, reason: Str) -> Merge {
+  member = supervisor.caller
+
+  // The absorbed context is its own layer again, with all that's still merged into it. The foreign
+  // keys then carry back the bags and the relations.
+  tx.must_change("""
+    update {access.contexts_to_write(member)} set merged_into = nullif({undone.absorbed}, number)
+    where number = any(array(select part.number from {parts_of(member, undone.absorbed)} part))
+    """)
+
+  row.required(tx.execute_one<Merge>("""
+    update {access.merges_to_undo(supervisor)}
+    set undone_by = {access.account_id(member)}, undone_at = now(), undo_reason = {reason}
+    where id = {undone.id} returning *
+    """))
+}
+
+data Part is Row { number: Int }
+
+// A context, and each that the merges that stand lead to it from. As in `relations.beneath`, the
+// next step is a subquery so that it uses the index.
+fn parts_of(member: Member, context: Int) -> sql.Rows<Part> {
+  """
+    with recursive part (number) as (
+      select {context}::int8
+      union
+      select unnest(array(
+        select absorbed from {access.merges(member)} where kept = part.number and undone_at is null))
+      from part)
+    select number from part
+    """
+}
+
+// Every merge that names a number of this context's layer, oldest first. So one that's been undone
+// is listed on both sides.
 fn list_merges(
   member: Member,
   edit tx: Tx,
@@ -101,9 +175,15 @@ fn list_merges(
   query: ListQuery<NoFilter>,
 ) -> Page<Merge> {
   context = contexts.current_number(member, edit tx, number)
-  rows = access.merges(member).where("""
-    absorbed in (
-      select context.number from {access.contexts(member)} where context.merged_into = {context})
+  layer = access.contexts(member).where("number = {context} or merged_into = {context}")
+  history = access.merges(member)
+
+  // The array has Postgres find the ids once, however small the page is.
+  rows = history.where("""
+    id = any(array(
+      select one.id from {history} one where one.kept in (select context.number from {layer})
+      union
+      select one.id from {history} one where one.absorbed in (select context.number from {layer})))
     """)
 
   tx.page<Merge>(rows, "id", query.page)

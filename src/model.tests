@@ -10,7 +10,7 @@ pub const context_count = 6
 // Few enough that steps often meet.
 pub type Number = Int where 1 <= it <= context_count
 
-// A bag's or a relation's id, which may not have been given out yet.
+// A bag's, a relation's or a merge's id, which may not have been given out yet.
 pub type RecordId = Int where 1 <= it <= 8
 
 pub table Person | id: Int | is_supervisor: Bool {
@@ -28,6 +28,7 @@ pub type Listing = context | bags | bags_beneath | pottery_beneath | relations |
 pub type Action =
   | relate(above: Number, below: Number)
   | merge(keep: Number, absorb: Number)
+  | undo(merge: RecordId)
   | withdraw(relation: RecordId)
   | add_bag(Number, Material)
   | move_bag(RecordId, Number)
@@ -49,7 +50,7 @@ pub fn every_read() -> List<Step> {
 }
 
 // ## Replies
-// These have every field but the times. Whatever text a request sends is its sender's name.
+// These have every field but the times. Whatever text a request sends has its sender's name.
 
 pub data Context is Json {
   number: Int,
@@ -77,7 +78,15 @@ pub data Relation is Json {
   recorded_by: Int,
 }
 
-pub data Merge is Json { id: Int, kept: Int, absorbed: Int, reason: Text, merged_by: Int }
+pub data Merge is Json {
+  id: Int,
+  kept: Int,
+  absorbed: Int,
+  reason: Text,
+  merged_by: Int,
+  undone_by: Int? = none,
+  undo_reason: Text? = none,
+}
 
 // A write's reply is a list of the one record that it saved.
 pub type Outcome =
@@ -146,6 +155,7 @@ pub fn Model.accepts(edit self, exchange: Exchange) -> Bool {
   match exchange.step.action {
     :relate(above, below) => @relate(by, above, below, outcome)
     :merge(keep, absorb) => @merge(by, @known_as(keep), @known_as(absorb), outcome)
+    :undo(id) => outcome == @undo(by, id)
     :withdraw(id) => outcome == @withdraw(by, id)
     :add_bag(number, material) => @add_bag(by, number, material, outcome)
     :move_bag(id, number) => {
@@ -218,6 +228,35 @@ fn Model.merge(edit self, by: Person, kept: Int, absorbed: Int, outcome: Outcome
   outcome == :merges([merge])
 }
 
+// Follows the merges that stand, from `absorbed` to `kept`, to the end.
+fn Model.layer_by_history(self, number: Int) -> Int {
+  next = @merges.first_where(merge => merge.absorbed == number and merge.undone_by is none)
+    else return number
+  @layer_by_history(next.kept)
+}
+
+// This works every layer out afresh, and not just the two that are parted.
+fn Model.undo(edit self, by: Person, id: Int) -> Outcome {
+  if not by.is_supervisor { return :forbidden }
+  at = @merges.find_where(merge => merge.id == id) else return :not_found
+  if @merges[at].undone_by is not none { return :conflict("already_undone") }
+  @merges[at] = Merge { ..@merges[at], undone_by: by.id, undo_reason: "{by.name} undid it" }
+
+  layers = @contexts.map(context => @layer_by_history(context.number))
+  for edit context in @contexts {
+    layer = layers[context.number - 1]
+    context.merged_into = if layer == context.number { none } else { layer }
+  }
+
+  for edit bag in @bags { bag.context = layers[bag.recorded_in - 1] }
+  for edit relation in @relations {
+    relation.above = layers[relation.recorded_above - 1]
+    relation.below = layers[relation.recorded_below - 1]
+  }
+
+  :merges([@merges[at]])
+}
+
 fn Model.withdraw(edit self, by: Person, id: Int) -> Outcome {
   at = @relations.find_where(relation => relation.id == id) else return :not_found
   if not by.may_correct(@relations[at].recorded_by) { return :forbidden }
@@ -264,7 +303,9 @@ fn Model.read(self, listing: Listing, number: Int) -> Outcome {
     :bags_beneath => :bags(beneath)
     :pottery_beneath => :bags(beneath.filter(bag => bag.material == :pottery))
     :relations => :relations(@relations.filter(each => each.above == layer or each.below == layer))
-    :merges => :merges(@merges.filter(merge => @known_as(merge.kept) == layer))
+    :merges => :merges(@merges.filter(merge => {
+      @known_as(merge.kept) == layer or @known_as(merge.absorbed) == layer
+    }))
   }
 }
 
