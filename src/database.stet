@@ -310,5 +310,16 @@ pub Migrations is db.Schema {
     db_rules.drop("merge_is_in_the_history"),
     db_rules.drop("merged_context_stays_merged"),
     db_rules.drop("merge_is_never_rewritten"),
+    // `merges.carry_by_label` has one plan serve for every context. With these it uses the index,
+    // even where a few contexts have nearly all the rows.
+    db.step("expect_few_bags_by_label", "alter table bag alter recorded_in set (n_distinct = -0.5)")
+      .ignorable(),
+    db.step(
+      "expect_few_relations_by_recorded_ends",
+      """
+        alter table relation
+          alter recorded_above set (n_distinct = -0.5), alter recorded_below set (n_distinct = -0.5)
+        """,
+    ).ignorable(),
   ]
 }

@@ -88,6 +88,7 @@ fn save(supervisor: Supervisor, edit tx: Tx, kept: Int, absorbed: Int, reason: S
 
   // This also renumbers any that were merged into `absorbed` before. The foreign keys then carry
   // over the bags and the relations.
+  carry_by_label(edit tx)
   tx.must_change("""
     update {access.contexts_to_write(member)} set merged_into = {kept}
     where number = {absorbed} or merged_into = {absorbed}
@@ -99,6 +100,12 @@ fn save(supervisor: Supervisor, edit tx: Tx, kept: Int, absorbed: Int, reason: S
     returning *
     """))
 }
+
+// Has the foreign keys find each renumbered context's rows by the number that they were recorded
+// with. Postgres would otherwise plan for the layer's own number. If that had no rows when the
+// table was measured, as just after a merge, it would read the whole layer once for each of its
+// contexts.
+fn carry_by_label(edit tx: Tx) { tx.execute("set local plan_cache_mode = force_generic_plan") }
 
 data Undo is Json { reason: Description = "" }
 
@@ -138,6 +145,7 @@ fn save_undo(supervisor: Supervisor, edit tx: Tx, undone: Merge, reason: Str) ->
 
   // The absorbed context is its own layer again, with all that's still merged into it. The foreign
   // keys then carry back the bags and the relations.
+  carry_by_label(edit tx)
   tx.must_change("""
     update {access.contexts_to_write(member)} set merged_into = nullif({undone.absorbed}, number)
     where number = any(array(select part.number from {parts_of(member, undone.absorbed)} part))

@@ -1,7 +1,8 @@
 #!/usr/bin/env python3
-"""Merges a layer that's made of a great many contexts, as the ploughsoil of a test-pit survey is."""
+"""Merges a layer of a great many contexts, as a test-pit survey's ploughsoil is, and undoes that."""
 import os
 import sys
+import time
 
 sys.dont_write_bytecode = True
 sys.path.insert(0, os.path.join(os.path.dirname(__file__), "support"))
@@ -9,6 +10,31 @@ from register import serving, sql
 
 PITS = 4000
 BAGS_EACH = 20
+SPARE = 3 * PITS + 1
+
+
+def expect_ploughsoil_in(layer):
+    assert sql("select context, count(*) from bag group by 1") == [(layer, PITS * BAGS_EACH)]
+    assert sql(f"select count(*) from relation where {layer} in (above, below)") == [(2 * PITS,)]
+
+
+def time_alone(status, path, body):
+    """Posts to a new server, since a connection's plans depend on what it has run before."""
+    with serving() as server:
+        began = time.time()
+        return server.timed(status, "POST", path, body), time.time() - began
+
+
+def merge_ploughsoil(kept):
+    merge, took = time_alone(201, "/merges", {"keep": kept, "absorb": 1})
+    expect_ploughsoil_in(kept)
+    return merge, took
+
+
+def expect_about_as_long(took, merge_took):
+    # This leaves room for a busy machine. With the wrong index, it takes over ten times as long.
+    assert took < 3 * merge_took + 2, (took, merge_took)
+
 
 with serving() as server:
     server.expect(201, "POST", "/trenches", {"name": "Survey"})
@@ -16,7 +42,7 @@ with serving() as server:
     # Each pit has turf, ploughsoil and subsoil. The ploughsoils have all been merged into the first.
     sql(f"""
         insert into context (trench, description, recorded_by)
-        select 1, 'Silt', 1 from generate_series(1, {3 * PITS})
+        select 1, 'Silt', 1 from generate_series(1, {SPARE + 1})
         """)
     sql(f"""
         update context set merged_into = 1 where number between 2 and {PITS};
@@ -34,10 +60,26 @@ with serving() as server:
         select 1, {2 * PITS} + n, n, {2 * PITS} + n, 1 from generate_series(1, {PITS}) n
         """)
 
-    # First as Postgres plans for tables that it hasn't measured yet, and then for those it has.
-    for _ in range(2):
-        kept = server.expect(201, "POST", "/contexts", {"trench": 1, "description": "Silt"})["number"]
-        server.timed(201, "POST", "/merges", {"keep": kept, "absorb": 1})
-        assert sql("select context, count(*) from bag group by 1") == [(kept, PITS * BAGS_EACH)]
-        assert sql(f"select count(*) from relation where {kept} in (above, below)") == [(2 * PITS,)]
-        sql("analyze context, bag, relation")
+# First as Postgres plans for tables that it hasn't measured yet, and then for those it has.
+for _ in range(2):
+    merge, merge_took = merge_ploughsoil(SPARE)
+    _, took = time_alone(200, f"/merges/{merge['id']}/undo", {})
+    expect_ploughsoil_in(1)
+    expect_about_as_long(took, merge_took)
+
+    # Measure the bags in the order that they were dug. A merge leaves them sorted by label, which
+    # makes the right index look cheaper.
+    sql("cluster bag using bag_pkey; analyze context, bag, relation, context_merge")
+
+# Like that undo, the second of these takes the bags from a number that had none when measured.
+merge_ploughsoil(SPARE)
+_, took = merge_ploughsoil(SPARE + 1)
+expect_about_as_long(took, merge_took)
+
+# One pit comes out of the layer with its own finds and relations, and nothing else does.
+time_alone(200, "/merges/1/undo", {})
+assert sql("select recorded_in, count(*) from bag where context = 2 group by 1") == [(2, BAGS_EACH)]
+assert sql("select above, below from relation where 2 in (above, below) order by id") == [
+    (PITS + 2, 2),
+    (2, 2 * PITS + 2),
+]
