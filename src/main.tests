@@ -718,6 +718,19 @@ test "a retry of a merge or an undo doesn't do it again" {
   })
 }
 
+test "a merge and its undo don't change which of two equally short chains is shown" {
+  with_server(() => {
+    client = director()
+    dig(client, 5)
+    relate_all(client, [(1, 2), (1, 3), (2, 4), (3, 4)])
+    before = (relate(client, 4, 1).body, merge(client, 1, 4).body)
+    for absorb in 1..=4 {
+      expect undo(client, merge(client, 5, absorb).int_at("id")).status() == 200
+      expect (relate(client, 4, 1).body, merge(client, 1, 4).body) == before
+    }
+  })
+}
+
 // ## Limits and lists
 
 test "a name has up to 100 characters, and a description or a reason up to 4,000" {
@@ -1390,6 +1403,30 @@ test "no number of a bag's own layer changes the bag" (pairs: Merges) {
         _ = client.patch("/bags/{id}", json.object().int("context", number).finish())
         expect stored_rows() == before
       }
+    }
+  })
+}
+
+fn answers_but_the_history(client: TestClient) -> List<Text> {
+  reads = model.every_read().filter(step => step.action is not :read(:merges, _))
+  reads.map(step => send(client, step).body) + [client.get("/contexts").body]
+}
+
+// Nor does this, and it compares the times too.
+test "a merge that's followed at once by its undo leaves every answer as it was" (
+  steps: FewSteps,
+  pairs: Merges,
+) {
+  set_time_limit(5m)
+  with_server(() => {
+    (team, _) = open_busy_site()
+    for step in steps { _ = send(team[Int(step.by)], step) }
+    before = answers_but_the_history(director())
+    for (keep, absorb) in pairs {
+      made = merge(director(), keep, absorb)
+      if made.status() == 409 { continue }
+      expect undo(director(), made.int_at("id")).status() == 200
+      expect answers_but_the_history(director()) == before
     }
   })
 }

@@ -125,10 +125,12 @@ pub fn beneath(member: Member, tops: [Int]) -> sql.Rows<Beneath> {
     """
 }
 
-// The relations on every chain that begins at one of `tops`.
+// The relations on every chain that begins at one of `tops`. Their order decides between equally
+// short chains, so it mustn't be that of the stored rows, which a merge and its undo change.
 pub fn down_from(member: Member, edit tx: Tx, tops: [Int]) -> List<Relation> {
   tx.all<Relation>("""
     select above, below from {access.relations(member)}
     where above = any({tops}::int8[] || array(select number from {beneath(member, tops)} lower))
+    order by id
     """)
 }
