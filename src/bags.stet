@@ -37,7 +37,7 @@ pub type Material =
 Material is Json
 Material is Row
 
-data Bag is Json, Row {
+pub data Bag is Json, Row {
   id: Id<Bags>,
   context: Int,
   recorded_in: Int,  // The number on its label, which a merge leaves as it is.
@@ -119,9 +119,9 @@ fn place(member: Member, edit tx: Tx, bag: Bag, correction: Correction) -> Place
   Place { context: layer, recorded_in }
 }
 
-data Filter is http.Query { material: Material? = none }
+pub data Filter is http.Query { material: Material? = none }
 
-fn Filter.narrow(self, take rows: sql.Rows<Bags>) -> sql.Rows<Bags> {
+pub fn Filter.narrow(self, take rows: sql.Rows<Bags>) -> sql.Rows<Bags> {
   material = @material else return rows
   rows.where("material = {material}")
 }

@@ -20,6 +20,7 @@ import ./loops
 import ./matrix { has_loop, is_safe_to_merge, is_safe_to_relate, merged }
 import ./merges
 import ./relations
+import ./to_check
 import ./trenches
 
 // A relation is only saved if it makes no loop among the relations that the same transaction has
@@ -68,6 +69,7 @@ fn add_routes(edit router: http.Router<Text>) {
   bags.add_routes(edit router)
   relations.add_routes(edit router)
   merges.add_routes(edit router)
+  to_check.add_routes(edit router)
   router.health("/healthz", () => true)
 }
 

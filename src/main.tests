@@ -731,6 +731,131 @@ test "a merge and its undo don't change which of two equally short chains is sho
   })
 }
 
+// ## What to check after a merge
+
+// Returns the ids of a merge's bags to check, and those of its relations.
+fn ids_to_check(client: TestClient, id: Int) -> (List<Int>, List<Int>) {
+  path = "/merges/{id}"
+  (paged_ids(client, "{path}/bags-to-check?"), paged_ids(client, "{path}/relations-to-check?"))
+}
+
+test "the lists to check have each record once, and go by the layer that it's in now" {
+  with_server(() => {
+    client = director()
+    dig(client, 6)
+    _ = add_bag(client, 2)
+    expect merge(client, 1, 2).status() == 201
+    for context in [2, 1, 3, 2, 4] { _ = add_bag(client, context) }
+    relate_all(client, [(1, 3), (3, 4), (5, 2), (2, 6)])
+    expect ids_to_check(client, 1) == ([2, 3, 5], [1, 3, 4])
+    expect undo(client, 1).status() == 200
+    expect ids_to_check(client, 1) == ([2, 3, 5], [1, 3, 4])
+
+    // One bag moves out and another in. Relation 1 then has an end in each of the two layers.
+    _ = client.patch("/bags/3", `{"context":6}`)
+    _ = client.patch("/bags/6", `{"context":2}`)
+    expect client.delete("/relations/4").status() == 204 and merge(client, 3, 2).status() == 201
+    expect ids_to_check(client, 1) == ([2, 4, 5, 6], [1, 2, 3])
+    expect ids_to_check(client, 2) == ([], [])
+
+    expect client.get("/merges/1/bags-to-check").json_at("items.0") == client.get("/bags/2").body
+    expect client.get("/merges/1/relations-to-check").json_at("items")
+      == client.get("/contexts/3/relations").json_at("items")
+  })
+}
+
+test "a record from the very moment of an undo is to be checked, and one from that of the merge isn't" {
+  with_server(() => {
+    dig(director(), 3)
+    expect undo(director(), merge(director(), 1, 2).int_at("id")).status() == 200
+    expect "it was saved" == refusal_of("""
+      with moments as (
+        select unnest(array[merged_at, merged_at + '1 us', undone_at, undone_at + '1 us']) moment
+        from context_merge
+      ), bags as (
+        insert into bag (context, recorded_in, material, description, recorded_by, recorded_at)
+        select 2, 2, 'bone', '', 1, moment from moments)
+      insert into relation (above, below, recorded_above, recorded_below, recorded_by, recorded_at)
+      select 2, 3, 2, 3, 1, moment from moments
+      """)
+    expect ids_to_check(director(), 1) == ([2, 3], [2, 3])
+  })
+}
+
+// The cases of the ticket that asked for undos, in their order.
+test "a supervisor merges the wrong floors, and mends it" {
+  with_server(() => {
+    (ann, sue) = (join("ann"), join("sue", :supervisor))
+    dig(ann, 6)
+    relate_all(ann, [(1, 2), (3, 4)])
+    for context in [2, 3, 4] { _ = add_bag(ann, context) }
+    beneath_1 = "/contexts/1/bags-beneath?"
+
+    made = merge(sue, 2, 3)
+    expect made.int_at("id") == 1
+    for field in ["undone_by", "undone_at", "undo_reason"] { expect made.json_at(field) == "null" }
+    expect paged_ids(ann, beneath_1) == [1, 2, 3] and loop_in(merge(sue, 1, 4)) == [1, 2, 4]
+    expect undo(ann, 1).status() == 403 and undo(anonymous(), 1).status() == 401
+    expect undo(sue, 99).status() == 404
+
+    // 2. Work goes on while it stands.
+    for (context, material) in [(2, "bone"), (3, "pottery"), (4, "pottery")] {
+      _ = add_bag(ann, context, material)
+    }
+
+    relate_all(ann, [(3, 5)])
+    expect ids_to_check(ann, 1) == ([4, 5], [3])
+    expect paged_ids(ann, "/merges/1/bags-to-check?material=pottery") == [5]
+    expect refused_field(ann.get("/merges/1/bags-to-check?materal=pottery")) == "materal"
+
+    // 3. It's undone.
+    undone = undo(sue, 1, "Two floors")
+    expect undone.status() == 200 and undone.text_at("undo_reason") == "Two floors"
+    expect ["kept", "absorbed", "undone_by"].map(field => undone.int_at(field)) == [2, 3, 3]
+    expect merged_into(ann, 3) is none and bags_in(ann, 2) == [1, 4] and bags_in(ann, 3) == [2, 5]
+    expect paged_ids(ann, "/contexts/3/relations?") == [2, 3]
+    expect relations_of(ann, 3) == [(3, 4), (3, 5)]
+    expect paged_ids(ann, beneath_1) == [1, 4]
+    expect paged_ids(ann, "/contexts/3/bags-beneath?") == [3, 6]
+    expect history_of(ann, 2) == [1] and history_of(ann, 3) == [1]
+
+    // 4. It stays undone, and later work needs no check.
+    again = undo(sue, 1, "A whim")
+    expect again.status() == 409 and again.text_at("code") == "already_undone"
+    expect ann.get("/contexts/2/merges").text_at("items.0.undo_reason") == "Two floors"
+    expect add_bag(ann, 3).int_at("id") == 7 and relate(ann, 2, 3).int_at("id") == 4
+    expect ids_to_check(ann, 1) == ([4, 5], [3])
+
+    // 5. They're merged again.
+    expect loop_in(merge(sue, 2, 3)) == [2, 3]
+    expect ann.delete("/relations/4").status() == 204 and merge(sue, 2, 3).int_at("id") == 2
+    history = ann.get("/contexts/2/merges")
+    expect column(history, "id") == [1, 2]
+    expect history.int_at("items.0.undone_by") == 3
+      and history.json_at("items.1.undone_by") == "null"
+    expect undo(sue, 1).status() == 409 and merged_into(ann, 3) == 2
+
+    // 6. The later of two merges is undone.
+    expect merge(sue, 6, 2).int_at("id") == 3 and merged_into(ann, 3) == 6
+    expect sue.post("/merges/3/undo", `{}`).text_at("undo_reason") == ""
+    expect merged_into(ann, 2) is none and merged_into(ann, 3) == 2 and bags_in(ann, 6).is_empty()
+    expect history_of(ann, 6) == [3] and history_of(ann, 3) == [1, 2, 3]
+
+    // 7. The earlier of two is.
+    expect merge(sue, 6, 2).int_at("id") == 4
+    expect place_of(ann.patch("/bags/5", `{"recorded_in":2}`)) == (6, 2)
+    expect undo(sue, 2).status() == 200 and merged_into(ann, 3) is none and merged_into(ann, 2) == 6
+    expect bags_in(ann, 3) == [2, 7] and bags_in(ann, 6) == [1, 4, 5]
+    expect history_of(ann, 3) == [1, 2] and history_of(ann, 6) == [1, 2, 3, 4]
+
+    // 8. A merge that was asked for by an old number stays with the context that it kept.
+    by_old_number = merge(sue, 2, 5)
+    expect by_old_number.int_at("id") == 5 and by_old_number.int_at("kept") == 6
+    expect undo(sue, 4).status() == 200 and merged_into(ann, 2) is none and merged_into(ann, 5) == 6
+    expect relations_of(ann, 2) == [(1, 2)] and relations_of(ann, 6) == [(3, 6)]
+  })
+}
+
 // ## Limits and lists
 
 test "a name has up to 100 characters, and a description or a reason up to 4,000" {
@@ -771,6 +896,8 @@ const places_that_name_a_record: List<(Text, Text, Text)> = [
   ("POST", "/merges", `{"keep":N,"absorb":4}`),
   ("POST", "/merges", `{"keep":5,"absorb":N}`),
   ("POST", "/merges/N/undo", `{}`),
+  ("GET", "/merges/N/bags-to-check", ""),
+  ("GET", "/merges/N/relations-to-check", ""),
 ]
 
 test "a request that names a record gets 404 just when there's no such record" {
@@ -846,6 +973,8 @@ const every_list: List<(Text, Text)> = [
   ("/contexts/1/bags-beneath", "material=pottery"),
   ("/contexts/1/relations", ""),
   ("/contexts/1/merges", ""),
+  ("/merges/1/bags-to-check", "material=pottery"),
+  ("/merges/1/relations-to-check", ""),
 ]
 
 // A name that some list takes, and the slips that someone might make in it.
@@ -859,7 +988,8 @@ test "every list refuses each name that it doesn't take, whatever else is sent" 
 ) {
   set_time_limit(5m)
   with_server(() => {
-    dig(director(), 1)
+    dig(director(), 2)
+    _ = merge(director(), 1, 2)
     names = ["material", "trench", "limit", "after", "number"].flat_map(names_like) + [drawn]
     for (path, filter) in every_list {
       good = "limit=5&after=&{filter}"
@@ -876,7 +1006,8 @@ test "every list refuses each name that it doesn't take, whatever else is sent" 
 
 test "every list refuses an empty filter, and one that has no name" {
   with_server(() => {
-    dig(director(), 1)
+    dig(director(), 2)
+    _ = merge(director(), 1, 2)
     for (path, filter) in every_list {
       expect director().get("{path}?=pottery").status() == 400
       (name, _) = filter.cut('=')
@@ -1135,11 +1266,14 @@ fn set_up_team(name: Str) -> Customer {
   numbers = List.filled_by(6, _ => add_context(supervisor, trench, name).int_at("number"))
   relate_all(supervisor, [(numbers[0], numbers[1]), (numbers[1], numbers[2])])
   for number in numbers { _ = add_bag(supervisor, number) }
-  _ = merge(supervisor, numbers[0], numbers[3])
+  standing = merge(supervisor, numbers[0], numbers[3]).int_at("id")
+  _ = add_bag(supervisor, numbers[3])
+  relate_all(supervisor, [(numbers[3], numbers[2])])
   _ = undo(supervisor, merge(supervisor, numbers[4], numbers[5]).int_at("id"))
 
   // The tests can't make up a `ListQuery`, so these give them some to copy.
   _ = digger.get("/contexts?trench={trench}&limit=2&after=")
+  _ = digger.get("/merges/{standing}/bags-to-check?material=pottery&limit=2&after=")
   for list in ["bags", "bags-beneath"] {
     _ = digger.get("/contexts/{numbers[0]}/{list}?material=pottery&limit=2&after=")
   }
@@ -1190,9 +1324,11 @@ test "no request breaks a rule or gets a 500" (seed: request_search.Seed) {
 
 test "nobody without a token can read the register" {
   with_server(() => {
-    dig(director(), 1)
+    dig(director(), 2)
     _ = add_bag(director(), 1)
+    _ = merge(director(), 1, 2)
     lists = ["bags", "bags-beneath", "relations", "merges"].map(list => "/contexts/1/{list}")
+      + ["bags", "relations"].map(list => "/merges/1/{list}-to-check")
     for path in lists + ["/accounts", "/trenches", "/contexts", "/contexts/1", "/bags/1"] {
       expect director().get(path).status() == 200
       expect anonymous().get(path).status() == 401
@@ -1287,7 +1423,14 @@ fn send(client: TestClient, step: Step) -> Reply {
       client.patch("/contexts/{number}", json.object().text("description", step.by.name).finish())
     }
     :read(listing, number) => client.get("/contexts/{number}{path_of(listing)}")
+    :check(list, id) => client.get("/merges/{id}{path_to_check(list)}")
   }
+}
+
+table path_to_check(list: model.Checklist) -> Str {
+  :bags      => "/bags-to-check"
+  :pottery   => "/bags-to-check?material=pottery"
+  :relations => "/relations-to-check"
 }
 
 table path_of(listing: model.Listing) -> Str {
@@ -1321,9 +1464,10 @@ fn outcome_of(action: model.Action, reply: Reply) -> model.Outcome {
     :add_bag(_, _) | :move_bag(_, _) | :relabel_bag(_, _, _) | :set_material(_, _) =>
       :bags([json.decode<model.Bag>(reply.body)])
     :describe(_) | :read(:context, _) => :context(json.decode<model.Context>(reply.body))
-    :read(:relations, _) => :relations(json.decode<List<model.Relation>>(reply.json_at("items")))
+    :read(:relations, _) | :check(:relations, _) =>
+      :relations(json.decode<List<model.Relation>>(reply.json_at("items")))
     :read(:merges, _) => :merges(json.decode<List<model.Merge>>(reply.json_at("items")))
-    :read(_, _) => :bags(json.decode<List<model.Bag>>(reply.json_at("items")))
+    :read(_, _) | :check(_, _) => :bags(json.decode<List<model.Bag>>(reply.json_at("items")))
   }
 }
 
@@ -1354,6 +1498,45 @@ test "the server agrees with a plain model" (steps: Steps) {
   with_server(() => {
     var register = Model()
     follow(open_site(), edit register, a_bag_in_each_context() + steps + model.every_read())
+  })
+}
+
+// A supervisor merges two contexts, records a bag and a relation, and then may undo some merge.
+data Round {
+  merge: (model.Number, model.Number),
+  bag: (model.Number, model.Material),
+  relation: (model.Number, model.Number),
+  undo: model.RecordId?,
+}
+
+fn Round.steps(self) -> List<Step> {
+  var actions: List<model.Action> = [
+    :merge(@merge.0, @merge.1),
+    :add_bag(@bag.0, @bag.1),
+    :relate(@relation.0, @relation.1),
+  ]
+  if @undo is some(id) { actions.push(:undo(id)) }
+  actions.map(action => Step { by: :sue, action })
+}
+
+type Rounds = List<Round> where it.size <= 8
+type FewIds = List<model.RecordId> where it.size <= 4
+
+// Few of the steps above are undos that work, so here every round has a merge.
+test "the server agrees with the model through many merges and undos, in any order" (
+  rounds: Rounds,
+  last_undos: FewIds,
+) {
+  set_time_limit(5m)
+  with_server(() => {
+    team = open_site()
+    var register = Model()
+    follow(team, edit register, a_bag_in_each_context() + rounds.flat_map(round => round.steps()))
+    for id in last_undos {
+      follow(team, edit register, [Step { by: :director, action: :undo(id) }] + model.every_read())
+    }
+
+    follow(team, edit register, model.every_checklist(8) + model.every_read())
   })
 }
 
@@ -1409,7 +1592,8 @@ test "no number of a bag's own layer changes the bag" (pairs: Merges) {
 
 fn answers_but_the_history(client: TestClient) -> List<Text> {
   reads = model.every_read().filter(step => step.action is not :read(:merges, _))
-  reads.map(step => send(client, step).body) + [client.get("/contexts").body]
+  (reads + model.every_checklist(1)).map(step => send(client, step).body)
+    + [client.get("/contexts").body]
 }
 
 // Nor does this, and it compares the times too.

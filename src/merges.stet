@@ -21,7 +21,7 @@ pub fn add_routes(edit router: http.Router<Text>) {
 }
 
 // The last three fields are none while it stands.
-data Merge is Row {
+pub data Merge is Row {
   id: Id<Merges>,
   kept: Int,
   absorbed: Int,
@@ -136,7 +136,7 @@ fn undo(
   save_undo(supervisor, edit tx, standing, reason)
 }
 
-fn find(member: Member, edit tx: Tx, id: Int) -> Merge {
+pub fn find(member: Member, edit tx: Tx, id: Int) -> Merge {
   tx.find<Merge>(access.merges(member), id) else fail error.not_found("there's no merge {id}")
 }
 

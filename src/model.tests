@@ -25,6 +25,8 @@ pub Material is Json
 
 pub type Listing = context | bags | bags_beneath | pottery_beneath | relations | merges
 
+pub type Checklist = bags | pottery | relations
+
 pub type Action =
   | relate(above: Number, below: Number)
   | merge(keep: Number, absorb: Number)
@@ -36,6 +38,7 @@ pub type Action =
   | set_material(RecordId, Material)
   | describe(Number)
   | read(Listing, Number)
+  | check(Checklist, merge: RecordId)
 
 pub data Step { by: Person, action: Action }
 
@@ -44,6 +47,16 @@ pub fn every_read() -> List<Step> {
   var steps = List<Step>()
   for number in 1..=context_count {
     for listing in Listing.all { steps.push(Step { by: :bo, action: :read(listing, number) }) }
+  }
+
+  steps
+}
+
+// Reads what there is to check after each of the first `count` merges.
+pub fn every_checklist(count: RecordId) -> List<Step> {
+  var steps = List<Step>()
+  for id in 1..=count {
+    for list in Checklist.all { steps.push(Step { by: :bo, action: :check(list, id) }) }
   }
 
   steps
@@ -110,6 +123,10 @@ pub data Model {
   bags: List<Bag> = [],
   relations: List<Relation> = [],
   merges: List<Merge> = [],
+
+  // The model has no clock. These pair a merge's id with that of a record made while it stood.
+  bags_during: List<(Int, Int)> = [],
+  relations_during: List<(Int, Int)> = [],
 }
 
 // Ann has recorded each context, and the odd ones are in the first trench.
@@ -173,7 +190,12 @@ pub fn Model.accepts(edit self, exchange: Exchange) -> Bool {
     :set_material(id, material) => outcome == @correct_bag(by, id, bag => Bag { ..bag, material })
     :describe(number) => outcome == @describe(by, number)
     :read(listing, number) => outcome == @read(listing, number)
+    :check(list, id) => outcome == @to_check(list, id)
   }
+}
+
+fn Model.with_each_standing_merge(self, record: Int) -> List<(Int, Int)> {
+  @merges.filter(merge => merge.undone_by is none).map(merge => (merge.id, record))
 }
 
 fn Model.relate(
@@ -196,6 +218,7 @@ fn Model.relate(
   }
 
   self = changed
+  @relations_during += @with_each_standing_merge(id)
   outcome == :relations([relation])
 }
 
@@ -275,6 +298,7 @@ fn Model.add_bag(edit self, by: Person, number: Int, material: Material, outcome
   }
 
   @bags = (@bags + [bag]).sorted_by(each => each.id)
+  @bags_during += @with_each_standing_merge(bag.id)
   outcome == :bags([bag])
 }
 
@@ -305,6 +329,19 @@ fn Model.read(self, listing: Listing, number: Int) -> Outcome {
     :relations => :relations(@relations.filter(each => each.above == layer or each.below == layer))
     :merges => :merges(@merges.filter(merge => {
       @known_as(merge.kept) == layer or @known_as(merge.absorbed) == layer
+    }))
+  }
+}
+
+fn Model.to_check(self, list: Checklist, id: Int) -> Outcome {
+  merge = @merges.first_where(each => each.id == id) else return :not_found
+  layers = [@known_as(merge.kept), @known_as(merge.absorbed)]
+  bags = @bags.filter(bag => @bags_during.has((id, bag.id)) and layers.has(bag.context))
+  match list {
+    :bags => :bags(bags)
+    :pottery => :bags(bags.filter(bag => bag.material == :pottery))
+    :relations => :relations(@relations.filter(each => {
+      @relations_during.has((id, each.id)) and (layers.has(each.above) or layers.has(each.below))
     }))
   }
 }

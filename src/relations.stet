@@ -19,7 +19,7 @@ pub fn add_routes(edit router: http.Router<Text>) {
 }
 
 // `above` and `below` follow merges. The numbers that it was recorded with stay as they are.
-data Record is Json, Row {
+pub data Record is Json, Row {
   id: Int,
   above: Int,
   below: Int,
