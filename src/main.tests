@@ -1724,6 +1724,45 @@ test "a merge and anything that touches its contexts happen one at a time" {
   ])
 }
 
+// Each of these meets the undo that takes context 6 back out of 3.
+const rivals_of_an_undo: List<model.Action> = [
+  :undo(1),
+  :merge(1, 3),  // which takes 6 along, unless it has left
+  :merge(1, 6),  // which absorbs one layer or the other
+  :merge(6, 5),  // which keeps one or the other
+  :merge(3, 6),  // which only the undo allows
+  :merge(6, 4),  // which makes a loop until the undo
+  :add_bag(6, :bone),
+  :move_bag(5, 6),
+  :move_bag(6, 3),           // which only the undo makes a move
+  :relabel_bag(3, none, 6),  // which then goes with context 6, or is refused
+  :relabel_bag(6, none, 3),
+  :relate(6, 5),
+  :relate(6, 4),  // which is a repeat until the undo
+  :relate(4, 6),  // which makes a loop until the undo
+  :withdraw(2),
+  :describe(6),
+  :read(:pottery_beneath, 6),
+  :read(:merges, 6),
+  :read(:bags, 6),
+]
+
+test "an undo and anything that touches its contexts happen one at a time" {
+  set_time_limit(5m)
+  race_in_any_order([
+    Step { by: :sue, action: :undo(1) },
+    Step { by: :director, action: each(rivals_of_an_undo) },
+  ])
+}
+
+test "a bag that's recorded during an undo goes with its label" {
+  set_time_limit(5m)
+  race_under_faults([
+    Step { by: :sue, action: :undo(1) },
+    Step { by: :ann, action: :add_bag(6, :bone) },
+  ])
+}
+
 // ## Every small site
 // No proof covers the SQL that walks down from a context, so this tries it on every shape of site.
 

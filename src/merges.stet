@@ -88,6 +88,7 @@ fn save(supervisor: Supervisor, edit tx: Tx, kept: Int, absorbed: Int, reason: S
 
   // This also renumbers any that were merged into `absorbed` before. The foreign keys then carry
   // over the bags and the relations.
+  take_turn(edit tx)
   carry_by_label(edit tx)
   tx.must_change("""
     update {access.contexts_to_write(member)} set merged_into = {kept}
@@ -99,6 +100,12 @@ fn save(supervisor: Supervisor, edit tx: Tx, kept: Int, absorbed: Int, reason: S
     values ({kept}, {absorbed}, {reason}, {access.account_id(member)})
     returning *
     """))
+}
+
+// Merges and undos lock the same rows in different orders, so two at once could deadlock. That
+// stalls other saves for a second, and some then run out of tries.
+fn take_turn(edit tx: Tx) {
+  tx.execute("select pg_advisory_xact_lock(hashtext('renumber'))")
 }
 
 // Has the foreign keys find each renumbered context's rows by the number that they were recorded
@@ -145,6 +152,7 @@ fn save_undo(supervisor: Supervisor, edit tx: Tx, undone: Merge, reason: Str) ->
 
   // The absorbed context is its own layer again, with all that's still merged into it. The foreign
   // keys then carry back the bags and the relations.
+  take_turn(edit tx)
   carry_by_label(edit tx)
   tx.must_change("""
     update {access.contexts_to_write(member)} set merged_into = nullif({undone.absorbed}, number)
