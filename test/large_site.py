@@ -84,6 +84,10 @@ with serving() as server:
             for _ in range(3):
                 server.timed(201, "POST", "/relations", {"above": new_context(), "below": 1})
                 server.timed(201, "POST", "/merges", {"keep": new_context(), "absorb": 1})
+
+            # So does an undo, which takes back the bags that they're adding.
+            merge = server.timed(201, "POST", "/merges", {"keep": new_context(), "absorb": 1})
+            server.timed(200, "POST", f"/merges/{merge['id']}/undo", {"reason": "\U0001f3fa" * 4000})
         finally:
             stop.set()
         for digger in diggers:

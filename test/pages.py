@@ -13,6 +13,9 @@ from register import serving, sql
 # on all of its area, and all of MERGED is one layer.
 DUG_FIRST, TREE, WIDE, MERGED, END = 1, 1001, 20_001, 40_001, 45_001
 
+# The last context of the first area is merged into WIDE, before anything is recorded in either.
+SAME_AS_WIDE = TREE - 1
+
 # A page takes a few tenths of a second, and over 20 s if each bag is compared with each context.
 MOST_SECONDS = 5
 
@@ -47,9 +50,10 @@ with serving() as server:
         insert into context_merge (kept, absorbed, reason, merged_by)
         select {MERGED}, n, '', 1 from generate_series({MERGED + 1}, {END - 1}) n
         """)
+    wide_merge = server.expect(201, "POST", "/merges", {"keep": WIDE, "absorb": SAME_AS_WIDE})["id"]
     sql(f"""
         insert into bag (context, recorded_in, material, description, recorded_by)
-        select n, n, 'pottery', '', 1
+        select case n when {SAME_AS_WIDE} then {WIDE} else n end, n, 'pottery', '', 1
         from generate_series({DUG_FIRST}, {TREE - 1}) n, generate_series(1, 30);
         insert into bag (context, recorded_in, material, description, recorded_by)
         select least(n, {MERGED}), n, 'pottery', '', 1 from generate_series({TREE + 1}, {END - 1}, 10) n;
@@ -70,5 +74,10 @@ with serving() as server:
         read(server, f"/contexts/{WIDE}/relations?", "below", range(WIDE + 1, MERGED))
         read(server, f"/contexts/{MERGED}/bags?", "recorded_in", range(MERGED + 1, END, 10))
         read(server, f"/contexts/{MERGED}/merges?", "absorbed", range(MERGED + 1, END))
+        read(server, f"/contexts/{WIDE}/merges?", "absorbed", [SAME_AS_WIDE])
+        read(server, "/merges/1/bags-to-check?", "recorded_in", range(MERGED + 1, END, 10))
+        read(server, "/merges/1/bags-to-check?material=glass", "id", [])
+        read(server, "/merges/1/relations-to-check?", "id", [])
+        read(server, f"/merges/{wide_merge}/relations-to-check?", "below", range(WIDE + 1, MERGED))
         read(server, "/contexts?trench=2", "number", range(MERGED, END))
         sql("analyze context, bag, relation, context_merge")
