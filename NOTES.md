@@ -1,7 +1,7 @@
 # Notes
 
 ## Open questions
-None.
+- What should a context sheet that would make a loop get? Its ticket doesn't say, and rule 1 forbids saving it. It gets 409 `loop`, as a relation does. The refused context has no number, so the chain leaves it out, and runs from a layer in `lies_above` down to one in `lies_below`. If one layer is in both lists, the chain is that layer alone.
 
 ## Rules that must always hold
 1. No context is ever above itself, through any chain of relations, even when two people save at once.
@@ -18,6 +18,8 @@ None.
 12. The layers are always exactly what the merges that stand make them, followed from `absorbed` to `kept`, even when undos, merges and other saves come at once.
 13. An undo loses no bag and no relation. Each bag goes with its label, and each end of a relation with the number that it was recorded with.
 14. A merge that's followed at once by its undo leaves every answer as it was, apart from the history.
+15. A context sheet is saved whole or not at all. One that's refused leaves no context and no relation, and nobody ever sees part of one.
+16. Once it's saved, a relation from a sheet is like any other: in lists, in searches, in merges and undos, and in who may withdraw it.
 
 ## Other rules
 - Two contexts can't be merged while one is recorded directly above the other, since that would put the layer above itself. The relation has to be withdrawn first.
@@ -37,7 +39,8 @@ None.
 - A trench's name is unique, by its exact spelling. A context stays in the trench that it was recorded in, even once it's merged with one in another.
 - Lists of contexts include those that were merged away.
 - A name has 1 to 100 characters and isn't blank. A description or a reason has up to 4,000.
-- Recording a relation that's already there gets 409 `already_recorded`. One that only follows from others is accepted.
+- Recording a relation that's already there gets 409 `already_recorded`. One that only follows from others is accepted. So are two numbers of one layer in one list of a sheet, which make two relations.
+- A sheet is checked for a bad list (400), then for a trench or a number that doesn't exist (404), and then for a loop (409). So a number that's in both of its lists gets 409, and not 400.
 - If both contexts of a merge had a relation with a third, both records stay. The two layers are related until both are withdrawn.
 - Merging a context with itself, or with another number of its own layer, gets 409 `same_context`.
 - A loop's chain is one of the shortest, and has the contexts' current numbers.
