@@ -7,6 +7,9 @@ part proofs/matrix
 // One context lies directly above another.
 pub data Relation is Row { above: Int, below: Int }
 
+// The contexts that lie directly above a new one, and those that lie directly below it.
+pub data Neighbors { uppers: List<Int>, lowers: List<Int> }
+
 // ## The terms that the claims use
 
 // Any list of contexts, from the top down, however long.
@@ -22,6 +25,31 @@ pub spec fn leads_down(relations: [Relation], chain: [Int], top: Int, bottom: In
     and chain[0] == top
     and chain[chain.size - 1] == bottom
     and every at in 1..chain.size { is_directly_above(relations, chain[at - 1], chain[at]) }
+}
+
+// Whether `chain` goes from one of `tops` to one of `bottoms`.
+pub spec fn leads_between(
+  relations: [Relation],
+  chain: [Int],
+  tops: [Int],
+  bottoms: [Int],
+) -> Bool {
+  chain.size > 0
+    and tops.has(chain[0])
+    and bottoms.has(chain[chain.size - 1])
+    and leads_down(relations, chain, chain[0], chain[chain.size - 1])
+}
+
+// Whether it does, and no other such chain has fewer contexts.
+pub spec fn is_shortest_between(
+  relations: [Relation],
+  chain: [Int],
+  tops: [Int],
+  bottoms: [Int],
+) -> Bool {
+  leads_between(relations, chain, tops, bottoms) and every other: Chain {
+    if leads_between(relations, other.contexts, tops, bottoms) { chain.size <= other.contexts.size }
+  }
 }
 
 // Whether no chain with the same ends has fewer contexts.
@@ -48,6 +76,20 @@ pub spec fn merged(relations: [Relation], kept: Int, absorbed: Int) -> [Relation
     above: if relation.above == absorbed { kept } else { relation.above },
     below: if relation.below == absorbed { kept } else { relation.below },
   })
+}
+
+// The relations as they'd be if `context` were put between `neighbors`.
+pub spec fn inserted(relations: [Relation], context: Int, neighbors: Neighbors) -> [Relation] {
+  relations
+    + neighbors.uppers.map(above => Relation { above, below: context })
+    + neighbors.lowers.map(below => Relation { above: context, below })
+}
+
+// Whether `context` is in none of the relations, and isn't one of its own neighbors.
+pub spec fn is_new(relations: [Relation], context: Int, neighbors: Neighbors) -> Bool {
+  not neighbors.uppers.has(context)
+    and not neighbors.lowers.has(context)
+    and every relation in relations { relation.above != context and relation.below != context }
 }
 
 // All the relations of some site, however many.
@@ -82,6 +124,19 @@ pub spec fn is_safe_to_merge(lower: [Relation], kept: Int, absorbed: Int) -> Boo
   }
 }
 
+// The same, for a new context, whichever number it gets.
+pub spec fn is_safe_to_insert(lower: [Relation], neighbors: Neighbors) -> Bool {
+  every site: Site {
+    every context: Int {
+      if (every top in neighbors.lowers { has_all_from(lower, site.relations, top) })
+          and is_new(site.relations, context, neighbors)
+          and not has_loop(site.relations) {
+        not has_loop(inserted(site.relations, context, neighbors))
+      }
+    }
+  }
+}
+
 // ## Checking a change
 
 // Returns the loop that adding `new` would close, which begins and ends with `new.above`.
@@ -96,7 +151,7 @@ pub fn loop_from_relating(relations: [Relation], new: Relation) -> List<Int>? {
   claim if result is none and not has_loop(relations) { not has_loop(relations + [new]) }
   claim if result is none { is_safe_to_relate(relations, new) }
 
-  chain = chain_down(relations, new.below, new.above) else {
+  chain = chain_down(relations, [new.below], [new.above]) else {
     proof relating_is_safe(relations, new)
     return none
   }
@@ -126,32 +181,58 @@ pub fn loop_from_merging(relations: [Relation], kept: Int, absorbed: Int) -> Lis
   // Nothing else is refused.
   claim if result is not none { has_loop(merged(relations, kept, absorbed)) }
 
-  chain = chain_down(relations, kept, absorbed) else chain_down(relations, absorbed, kept) else {
-    proof merging_is_safe(relations, kept, absorbed)
-    return none
-  }
+  chain = chain_down(relations, [kept], [absorbed])
+    else chain_down(relations, [absorbed], [kept]) else {
+      proof merging_is_safe(relations, kept, absorbed)
+      return none
+    }
 
   proof merging_joins_its_ends(relations, kept, absorbed, chain)
   chain
 }
 
+// Returns a chain from one of a new context's lower neighbors down to one of its upper ones. The
+// new context would join its ends.
+pub fn loop_from_inserting(relations: [Relation], neighbors: Neighbors) -> List<Int>? {
+  claim terminates
+
+  // A refusal shows a real chain, and one of the shortest between any two of them.
+  claim if result is some(chain) {
+    is_shortest_between(relations, chain, neighbors.lowers, neighbors.uppers)
+  }
+
+  // What's allowed never puts a context above itself.
+  claim if result is none { is_safe_to_insert(relations, neighbors) }
+
+  // Nothing else is refused.
+  claim if result is not none {
+    every context: Int { has_loop(inserted(relations, context, neighbors)) }
+  }
+
+  chain_down(relations, neighbors.lowers, neighbors.uppers)
+}
+
 // ## The search
 
-// Returns one of the shortest chains from `top` down to `bottom`.
-fn chain_down(relations: [Relation], top: Int, bottom: Int) -> List<Int>? {
+// Returns one of the shortest chains from any of `tops` down to any of `bottoms`.
+fn chain_down(relations: [Relation], tops: [Int], bottoms: [Int]) -> List<Int>? {
   claim terminates
-  claim if result is some(chain) { leads_down(relations, chain, top, bottom) }
-  claim if result is some(chain) { is_shortest(relations, chain) }
-  claim if result is none { has_no_chain(relations, top, bottom) }
+  claim if result is some(chain) { is_shortest_between(relations, chain, tops, bottoms) }
+  claim if result is none {
+    every top in tops {
+      every bottom in bottoms { has_no_chain(relations, top, bottom) }
+    }
+  }
 
-  ways = ways_down_to(relations, bottom)
-  proof no_chain_is_shorter(relations, ways, top, bottom)
-  if not ways.has(top) { return none }
+  ways = ways_down_to(relations, bottoms)
+  proof no_chain_is_shorter(relations, ways, bottoms)
+  reached = tops.filter(top => ways.has(top))
+  nearest = try reached.min_by(top => ways[top].steps)
 
-  var chain: List<Int> = [top], context = top
-  while context != bottom {
-    invariant ways.has(context) and leads_down(relations, chain, top, context)
-    invariant chain.size + ways[context].steps == ways[top].steps + 1
+  var chain: List<Int> = [nearest], context = nearest
+  while ways[context].steps > 0 {
+    invariant ways.has(context) and leads_down(relations, chain, nearest, context)
+    invariant chain.size + ways[context].steps == ways[nearest].steps + 1
     decreases ways[context].steps
 
     context = ways[context].next
@@ -164,17 +245,17 @@ fn chain_down(relations: [Relation], top: Int, bottom: Int) -> List<Int>? {
 // A way down from some context: the one that it goes to first, and how many relations it crosses.
 data Way { next: Int, steps: Size }
 
-// Searches upward from `bottom`, nearest first. Returns it and each context that's anywhere above
-// it, with a shortest way down.
-fn ways_down_to(relations: [Relation], bottom: Int) -> Map<Int, Way> {
+// Searches upward from `bottoms`, nearest first. Returns them and each context that's anywhere
+// above one, with a shortest way down.
+fn ways_down_to(relations: [Relation], bottoms: [Int]) -> Map<Int, Way> {
   claim terminates
-  claim are_ways_down(relations, result, bottom) and has_all_above(relations, result)
+  claim are_ways_down(relations, result, bottoms) and has_all_above(relations, result)
 
   uppers = contexts_directly_above(relations)
-  var ways = Map<Int, Way>(), found: List<Int> = [bottom], done = 0
-  ways[bottom] = Way { next: bottom, steps: 0 }
+  var ways = Map<Int, Way>(), found = copy bottoms, done = 0
+  for bottom in bottoms { ways[bottom] = Way { next: bottom, steps: 0 } }
   while done < found.size {
-    invariant are_ways_down(relations, ways, bottom)
+    invariant are_ways_down(relations, ways, bottoms)
     invariant every context: Int { ways.has(context) == found.has(context) }
     invariant is_nearest_first(found, ways, done)
     invariant every relation in relations {
@@ -188,7 +269,7 @@ fn ways_down_to(relations: [Relation], bottom: Int) -> Map<Int, Way> {
     if uppers.get(below) is some(contexts) {
       spec left = relations.count(relation => not ways.has(relation.above)) + found.size
       for at, above in contexts {
-        invariant are_ways_down(relations, ways, bottom)
+        invariant are_ways_down(relations, ways, bottoms)
         invariant every context: Int { ways.has(context) == found.has(context) }
         invariant done < found.size and found[done] == below and ways[below].steps + 1 == way.steps
         invariant is_nearest_first(found, ways, done)

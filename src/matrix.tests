@@ -41,3 +41,18 @@ expect merging([(1, 2), (2, 3)], 3, 1) == [1, 2, 3]
 
 // Two halves of one floor share what's above and below them.
 expect merging([(1, 2), (1, 3), (2, 4), (3, 4)], 2, 3) is none
+
+fn inserting(pairs: [(Int, Int)], uppers: [Int], lowers: [Int]) -> List<Int>? {
+  loop_from_inserting(relations_of(pairs), Neighbors { uppers, lowers })
+}
+
+expect inserting([(1, 2)], uppers: [], lowers: [1, 2]) is none
+expect inserting([(1, 2)], uppers: [1, 2], lowers: []) is none
+expect inserting([(1, 2)], uppers: [1], lowers: [2]) is none
+expect inserting([(1, 2)], uppers: [2], lowers: [1]) == [1, 2]
+expect inserting([], uppers: [1, 2, 2], lowers: [3, 2, 2]) == [2]
+
+// The shortest chain is shown, wherever its ends come in their lists.
+expect inserting([(1, 2), (2, 3), (4, 5)], uppers: [3, 5], lowers: [1, 4]) == [4, 5]
+expect inserting([(1, 2), (2, 3), (4, 5)], uppers: [5, 3], lowers: [4, 1]) == [4, 5]
+expect inserting([(1, 2), (2, 3), (3, 4)], uppers: [4, 3], lowers: [1, 2]) == [2, 3]

@@ -8,13 +8,14 @@ spec fn has_no_chain(relations: [Relation], top: Int, bottom: Int) -> Bool {
 // ## The search
 
 // Each way begins with a real relation, and goes on by a way that's one step shorter.
-spec fn are_ways_down(relations: [Relation], ways: Map<Int, Way>, bottom: Int) -> Bool {
-  ways.has(bottom) and ways[bottom].steps == 0 and every above, way in ways {
-    above == bottom
-      or (is_directly_above(relations, above, way.next)
-        and ways.has(way.next)
-        and way.steps == ways[way.next].steps + 1)
-  }
+spec fn are_ways_down(relations: [Relation], ways: Map<Int, Way>, bottoms: [Int]) -> Bool {
+  (every bottom in bottoms { ways.has(bottom) and ways[bottom].steps == 0 })
+    and every above, way in ways {
+      bottoms.has(above)
+        or (is_directly_above(relations, above, way.next)
+          and ways.has(way.next)
+          and way.steps == ways[way.next].steps + 1)
+    }
 }
 
 // The upper context has a way that's no longer than the one through this relation.
@@ -58,11 +59,15 @@ proof fn way_is_no_longer(
   }
 }
 
-proof fn no_chain_is_shorter(relations: [Relation], ways: Map<Int, Way>, top: Int, bottom: Int) {
-  require ways.has(bottom) and ways[bottom].steps == 0 and has_all_above(relations, ways)
+proof fn no_chain_is_shorter(relations: [Relation], ways: Map<Int, Way>, bottoms: [Int]) {
+  require are_ways_down(relations, ways, bottoms) and has_all_above(relations, ways)
   claim every chain: Chain {
-    if leads_down(relations, chain.contexts, top, bottom) {
-      ways.has(top) and ways[top].steps < chain.contexts.size
+    every top: Int {
+      every bottom in bottoms {
+        if leads_down(relations, chain.contexts, top, bottom) {
+          ways.has(top) and ways[top].steps < chain.contexts.size
+        }
+      }
     }
   } by {
     way_is_no_longer(relations, ways, chain.contexts, top, bottom)
