@@ -41,6 +41,7 @@
 - A name has 1 to 100 characters and isn't blank. A description or a reason has up to 4,000.
 - Recording a relation that's already there gets 409 `already_recorded`. One that only follows from others is accepted. So are two numbers of one layer in one list of a sheet, which make two relations.
 - A sheet is checked for a bad list (400), then for a trench or a number that doesn't exist (404), and then for a loop (409). So a number that's in both of its lists gets 409, and not 400.
+- If an item of a sheet's list isn't a whole number, the 400's `field` names that item, as in `lies_below[1]`.
 - If both contexts of a merge had a relation with a third, both records stay. The two layers are related until both are withdrawn.
 - Merging a context with itself, or with another number of its own layer, gets 409 `same_context`.
 - A loop's chain is one of the shortest, and has the contexts' current numbers.

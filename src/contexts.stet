@@ -10,6 +10,9 @@ import server/row_ids { Id }
 import server/verbs { Verbs }
 import ./access { Contexts, Member }
 import ./fields { Description, ListQuery }
+import ./loops
+import ./matrix { Neighbors }
+import ./relations
 import ./trenches
 
 pub fn add_routes(edit router: http.Router<Text>) {
@@ -47,15 +50,42 @@ fn show_context(member: Member, number: Int) -> Context {
     else fail no_such_context(number)
 }
 
-data NewContext is Json { trench: Int, description: Description }
+type Numbers = List<Int>
+  where it.size <= 100 and Set.of(it).size == it.size, "must have up to 100 numbers, and none twice"
 
-fn add_context(member: Member, edit tx: Tx, new: NewContext) -> Created<Context> {
-  trenches.must_exist(member, edit tx, new.trench)
-  Created(row.required(tx.execute_one<Context>("""
+// A context sheet. The new context lies below those in `lies_below`, so they're its upper
+// neighbors.
+data Sheet is Json {
+  trench: Int,
+  description: Description,
+  lies_below: Numbers = [],
+  lies_above: Numbers = [],
+}
+
+fn add_context(member: Member, edit tx: Tx, sheet: Sheet) -> Created<Context> {
+  trenches.must_exist(member, edit tx, sheet.trench)
+  neighbors = Neighbors {
+    uppers: current_numbers(member, edit tx, sheet.lies_below),
+    lowers: current_numbers(member, edit tx, sheet.lies_above),
+  }
+
+  // A loop would have to go through a neighbor on each side.
+  if not neighbors.uppers.is_empty() and not neighbors.lowers.is_empty() {
+    lower = relations.down_from(member, edit tx, neighbors.lowers)
+    if matrix.loop_from_inserting(lower, neighbors) is some(chain) {
+      fail loops.refusal("that would put the new context above itself", chain)
+    }
+  }
+
+  context = row.required(tx.execute_one<Context>("""
     insert into {access.contexts_to_write(member)} (trench, description, recorded_by)
-    values ({new.trench}, {new.description}, {access.account_id(member)})
+    values ({sheet.trench}, {sheet.description}, {access.account_id(member)})
     returning *
-    """)))
+    """))
+
+  recorded_as = Neighbors { uppers: sheet.lies_below, lowers: sheet.lies_above }
+  relations.save_sheet(member, edit tx, context.number.value, neighbors, recorded_as)
+  Created(context)
 }
 
 data Correction is Json { description: Description }
@@ -77,6 +107,10 @@ fn correct_context(member: Member, edit tx: Tx, number: Int, correction: Correct
 pub fn current_number(member: Member, edit tx: Tx, number: Int) -> Int {
   tx.one<Int>("select current_number from {access.contexts(member)} where number = {number}")
     else fail no_such_context(number)
+}
+
+fn current_numbers(member: Member, edit tx: Tx, numbers: [Int]) -> List<Int> {
+  numbers.map(number => current_number(member, edit tx, number))
 }
 
 fn no_such_context(number: Int) -> error.Error { error.not_found("there's no context {number}") }

@@ -17,7 +17,7 @@ import ./bags
 import ./contexts
 import ./database
 import ./loops
-import ./matrix { has_loop, is_safe_to_merge, is_safe_to_relate, merged }
+import ./matrix { has_loop, is_safe_to_insert, is_safe_to_merge, is_safe_to_relate, merged }
 import ./merges
 import ./relations
 import ./to_check
@@ -43,8 +43,22 @@ claim before merges.save(_, _, kept, absorbed, _) inside db.change {
   }
 }
 
+// And for a sheet, and the relations from its lower neighbors down, if it has some on both sides.
+claim before relations.save_sheet(_, _, _, neighbors, _) inside db.change {
+  neighbors.uppers.is_empty()
+    or neighbors.lowers.is_empty()
+    or any relations.down_from(_, _, tops) returned lower {
+      tops == neighbors.lowers and is_safe_to_insert(lower, neighbors)
+    }
+}
+
 // Nothing else writes to these tables, so a new route can't go round those checks unnoticed.
-claim never uses access.relations_to_write except [relations.save, relations.withdraw_relation]
+claim never uses access.relations_to_write except [
+  relations.save,
+  relations.save_sheet,
+  relations.withdraw_relation,
+]
+
 claim never uses access.merges_to_add except [merges.save]
 claim never uses access.merges_to_undo except [merges.save_undo]
 claim never uses access.bags_to_write except [bags.add_bag, bags.correct_bag]

@@ -856,6 +856,132 @@ test "a supervisor merges the wrong floors, and mends it" {
   })
 }
 
+// ## Context sheets
+
+// `lists` has the body's other members, as they're to be sent.
+fn post_sheet(client: TestClient, lists: Str) -> Reply {
+  client.post("/contexts", "\{\"trench\":1,\"description\":\"Brown silt\",{lists}}")
+}
+
+fn add_sheet(client: TestClient, lies_below: [Int], lies_above: [Int]) -> Reply {
+  post_sheet(
+    client,
+    "\"lies_below\":{json.encode(lies_below)},\"lies_above\":{json.encode(lies_above)}",
+  )
+}
+
+fn numbers_from(first: Int, count: Size) -> List<Int> { List.filled_by(count, at => first + at) }
+
+fn field_names(reply: Reply) -> List<Text> {
+  json.decode<Map<Text, json.RawJson>>(reply.body).keys()
+}
+
+// The cases of the ticket that asked for sheets, in their order.
+test "a digger enters context sheets, each in one call" {
+  with_server(() => {
+    (ann, bob, sue) = (join("ann"), join("bob"), join("sue", :supervisor))
+    dig(ann, 0)
+    for trench in [1, 1, 2] { _ = add_context(ann, trench) }
+    _ = add_bag(ann, 3)
+
+    first = post_sheet(ann, `"lies_below":[1]`)
+    expect first.status() == 201 and first.int_at("number") == 4
+    expect field_names(first) == field_names(ann.get("/contexts/1"))
+    expect relations_of(ann, 4) == [(1, 4)]
+    expect column(ann.get("/contexts/4/relations"), "recorded_by") == [2]
+
+    // 2. The upper neighbors come first, whichever list does.
+    expect post_sheet(ann, `"lies_above":[3,2],"lies_below":[4]`).int_at("number") == 5
+    expect relations_of(ann, 5) == [(4, 5), (5, 3), (5, 2)] and pottery_beneath(ann, 1) == [1]
+
+    // 3. They're relations like any other.
+    repeated = relate(ann, 5, 3)
+    expect repeated.status() == 409 and repeated.text_at("code") == "already_recorded"
+    expect bob.delete("/relations/4").status() == 403 and ann.delete("/relations/4").status() == 204
+    expect relations_of(ann, 5) == [(4, 5), (5, 3)]
+
+    // 4. Two numbers of one layer make two.
+    expect merge(sue, 2, 3).status() == 201
+    expect post_sheet(ann, `"lies_below":[3,2]`).int_at("number") == 6
+    page = ann.get("/contexts/6/relations")
+    expect column(page, "above") == [2, 2] and column(page, "recorded_above") == [3, 2]
+    expect ids_to_check(ann, 1) == ([], column(page, "id"))
+    expect undo(sue, 1).status() == 200 and relations_of(ann, 6) == [(3, 6), (2, 6)]
+
+    // 5. Empty lists make none.
+    expect add_sheet(ann, [], []).int_at("number") == 7 and relations_of(ann, 7).is_empty()
+
+    // 6. A retry saves nothing more.
+    for _ in 0..2 {
+      expect post_sheet(keyed(ann, "k"), `"lies_below":[7]`).int_at("number") == 8
+    }
+
+    expect relations_of(ann, 7) == [(7, 8)]
+
+    // 7. A mistyped number leaves nothing behind.
+    before = stored_rows()
+    expect add_sheet(ann, [1], [2, 99]).status() == 404
+    expect column(ann.get("/contexts"), "number") == numbers_from(1, 8)
+    expect relations_of(ann, 1).size == 1 and relations_of(ann, 2).size == 1
+
+    // 8. Nor does a bad list.
+    for list in ["[2,2]", "null", "2", json.encode(numbers_from(1, 101))] {
+      expect refused_field(post_sheet(ann, "\"lies_above\":{list}")) == "lies_above"
+    }
+
+    expect ann.patch("/contexts/4", `{"description":"Ash","lies_above":[2]}`).status() == 400
+    expect stored_rows() == before
+  })
+}
+
+test "a sheet's list has up to 100 numbers, and a bad one is refused before any is looked up" {
+  with_server(() => {
+    ann = join("ann")
+    dig(ann, 200)
+    for (field, other) in [("lies_below", "lies_above"), ("lies_above", "lies_below")] {
+      for list in ["[999,1,999]", "null", `"1"`, `{}`, json.encode(numbers_from(1, 101))] {
+        expect refused_field(post_sheet(ann, "\"{other}\":[999],\"{field}\":{list}")) == field
+      }
+
+      expect refused_field(post_sheet(ann, "\"{field}\":[1,null]")) == "{field}[1]"
+    }
+
+    (uppers, lowers) = (numbers_from(1, 100).reversed(), numbers_from(101, 100))
+    expect add_sheet(ann, uppers, lowers).int_at("number") == 201
+    expect relations_of(ann, 201)
+      == uppers.map(above => (above, 201)) + lowers.map(below => (201, below))
+  })
+}
+
+test "a sheet can't name the number that it's about to get" {
+  with_server(() => {
+    dig(director(), 1)
+    expect add_sheet(director(), [2], []).status() == 404
+    expect add_sheet(director(), [1], [2]).status() == 404
+  })
+}
+
+test "a sheet that would make a loop is refused whole, with a chain that's in the register" {
+  with_server(() => {
+    ann = join("ann")
+    dig(ann, 6)
+    relate_all(ann, [(1, 2), (2, 3), (3, 4)])
+    expect merge(director(), 3, 5).status() == 201
+    before = stored_rows()
+    expect add_sheet(ann, [6, 4], [1]).body
+      == `{"error":"that would put the new context above itself","code":"loop","chain":[1,2,3,4]}`
+    expect loop_in(add_sheet(ann, [4, 5], [1, 2])) == [2, 3]
+    expect loop_in(add_sheet(ann, [6], [6])) == [6] and loop_in(add_sheet(ann, [3], [5])) == [3]
+    expect add_sheet(ann, [4], [1, 99]).status() == 404
+    expect stored_rows() == before
+
+    // The other way up is fine, and a later loop through it is found.
+    expect add_sheet(ann, [1], [4, 6]).int_at("number") == 7
+    expect loop_in(relate(ann, 6, 1)) == [6, 1, 7, 6]
+      and loop_in(merge(director(), 1, 6)) == [1, 7, 6]
+  })
+}
+
 // ## Limits and lists
 
 test "a name has up to 100 characters, and a description or a reason up to 4,000" {
@@ -879,6 +1005,8 @@ const places_that_name_a_record: List<(Text, Text, Text)> = [
   ("DELETE", "/accounts/N/token", ""),
   ("GET", "/contexts?trench=N", ""),
   ("POST", "/contexts", `{"trench":N,"description":""}`),
+  ("POST", "/contexts", `{"trench":1,"description":"","lies_below":[N]}`),
+  ("POST", "/contexts", `{"trench":1,"description":"","lies_above":[N]}`),
   ("GET", "/contexts/N", ""),
   ("PATCH", "/contexts/N", `{"description":""}`),
   ("GET", "/contexts/N/bags", ""),

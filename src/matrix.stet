@@ -10,6 +10,14 @@ pub data Relation is Row { above: Int, below: Int }
 // The contexts that lie directly above a new one, and those that lie directly below it.
 pub data Neighbors { uppers: List<Int>, lowers: List<Int> }
 
+// The relations that put `context` between them, the upper ones first.
+pub fn Neighbors.relations_with(self, context: Int) -> List<Relation> {
+  claim result == inserted([], context, self)
+
+  @uppers.map(above => Relation { above, below: context })
+    + @lowers.map(below => Relation { above: context, below })
+}
+
 // ## The terms that the claims use
 
 // Any list of contexts, from the top down, however long.

@@ -10,7 +10,7 @@ import ./access { Member }
 import ./contexts
 import ./fields { ListQuery, NoFilter }
 import ./loops
-import ./matrix { Relation, leads_down }
+import ./matrix { Neighbors, Relation, leads_down }
 
 pub fn add_routes(edit router: http.Router<Text>) {
   router.change("POST /relations", add_relation)
@@ -78,6 +78,27 @@ fn save(member: Member, edit tx: Tx, relation: Relation, recorded_as: NewRelatio
       {access.account_id(member)})
     returning *
     """))
+}
+
+// Relates a new context to each of its neighbors in turn, the upper ones first. Two numbers of one
+// layer make two relations, so that each has its own if their merge is undone.
+pub fn save_sheet(
+  member: Member,
+  edit tx: Tx,
+  context: Int,
+  neighbors: Neighbors,
+  recorded_as: Neighbors,
+) {
+  recorded = recorded_as.relations_with(context)
+  for at, relation in neighbors.relations_with(context) {
+    tx.execute("""
+      insert into {access.relations_to_write(member)}
+        (above, below, recorded_above, recorded_below, recorded_by)
+      values (
+        {relation.above}, {relation.below}, {recorded[at].above}, {recorded[at].below},
+        {access.account_id(member)})
+      """)
+  }
 }
 
 fn is_recorded(member: Member, edit tx: Tx, relation: Relation) -> Bool {
