@@ -321,5 +321,35 @@ pub Migrations is db.Schema {
           alter recorded_above set (n_distinct = -0.5), alter recorded_below set (n_distinct = -0.5)
         """,
     ).ignorable(),
+    // A loop through a relation goes through both of its ends, so it's enough that either one isn't
+    // beneath itself. A sheet's relations all share its new context, so the last of them walks down
+    // from that for them all. Otherwise one sheet could hold up every other relation for 200 walks.
+    //
+    // `fellow` has the others that this transaction added with the same newer end. It only looks
+    // at nearby ids, to be quick. A gap in the ids just costs another walk.
+    db_rules.on_insert(
+      "new_relations_make_no_loop",
+      "relation",
+      """
+        not exists (
+          with recursive fellow (id) as (
+            select id from relation
+            where id between new.id - 20 and new.id + 20 and id <> new.id
+              and recorded_at = now() and new.recorded_at = now()
+              and greatest(recorded_above, recorded_below)
+                = greatest(new.recorded_above, new.recorded_below)
+          ), top (number) as (
+            select case
+              when new.recorded_above > new.recorded_below and exists (select 1 from fellow)
+              then new.above else new.below end
+            where not exists (select 1 from fellow where fellow.id > new.id)
+          ), beneath (number) as (
+            select unnest(array(select below from relation where above = top.number)) from top
+            union
+            select unnest(array(select below from relation where above = beneath.number)) from beneath)
+          select 1 from beneath where beneath.number = (select top.number from top))
+        """,
+    ).ignorable(),
+    db_rules.drop("new_relation_makes_no_loop").ignorable(),
   ]
 }

@@ -282,7 +282,7 @@ test "the database itself refuses a loop" {
   with_server(() => {
     dig(director(), 3)
     relate_all(director(), [(1, 2), (2, 3)])
-    expect refusal_of_relation(3, 1).contains("new_relation_makes_no_loop")
+    expect refusal_of_relation(3, 1).contains("new_relations_make_no_loop")
     moved = refusal_of("update relation set below = 1, recorded_below = 1 where above = 2")
     expect moved.contains("relation_keeps_its_ends")
     expect refusal_of_relation(1, 3) == "it was saved"
@@ -979,6 +979,40 @@ test "a sheet that would make a loop is refused whole, with a chain that's in th
     expect add_sheet(ann, [1], [4, 6]).int_at("number") == 7
     expect loop_in(relate(ann, 6, 1)) == [6, 1, 7, 6]
       and loop_in(merge(director(), 1, 6)) == [1, 7, 6]
+  })
+}
+
+test "the database itself refuses a sheet's loop, whatever ids and times its relations have" {
+  with_server(() => {
+    dig(director(), 3)
+    relate_all(director(), [(1, 2)])
+    scenarios.wait(1h)
+
+    // The loop is 4, 1, 2, 4, and the relation of 4 to 3 is no part of it.
+    (gap, age) = (each(-21, -20, -1, 1, 20, 21), each(0h, 1h))
+    refusal = refusal_of("""
+      with new_context as (
+        insert into context (trench, description, recorded_by) values (1, '', 1))
+      insert into relation (id, above, below, recorded_above, recorded_below, recorded_by, recorded_at)
+      values (1000, 2, 4, 2, 4, 1, now()), (1000 + {gap}, 4, 1, 4, 1, 1, now()),
+        (1000 + 2 * {gap}, 4, 3, 4, 3, 1, now() - {age})
+      """)
+    expect refusal.contains("new_relations_make_no_loop")
+  })
+}
+
+test "the database itself refuses to put back a sheet's relation that would now make a loop" {
+  with_server(() => {
+    dig(director(), 2)
+    expect add_sheet(director(), [1], [2]).status() == 201
+    expect director().delete("/relations/1").status() == 204
+    relate_all(director(), [(2, 1)])
+    scenarios.wait(1h)
+    refusal = refusal_of("""
+      insert into relation (id, above, below, recorded_above, recorded_below, recorded_by, recorded_at)
+      select 1, 1, 3, 1, 3, 1, recorded_at from relation where id = 2
+      """)
+    expect refusal.contains("new_relations_make_no_loop")
   })
 }
 
@@ -1982,6 +2016,31 @@ test "on every site of four contexts, the search finds just what's beneath, and 
 
         expect paged_ids(client, "/contexts/{base + top}/bags-beneath?material=pottery") == pottery
       }
+    }
+  })
+}
+
+fn refusal_of_relations(base: Int, relations: [(Int, Int)]) -> Text {
+  (aboves, belows) = (relations.map(pair => base + pair.0), relations.map(pair => base + pair.1))
+  refusal_of("""
+    insert into relation (above, below, recorded_above, recorded_below, recorded_by)
+    select above, below, above, below, 1
+    from unnest({aboves}::int8[], {belows}::int8[]) pair (above, below)
+    """)
+}
+
+// Relations that are saved together may share one walk, so this tries every way to share it.
+test "the database itself refuses every loop of four contexts, however its relations are saved" {
+  set_time_limit(5m)
+  (saved_before, is_reversed) = (each(0..3), each(false, true))
+  fine = shapes_with_no_loop()
+  with_server(() => {
+    dig(director(), 0)
+    for at, shape in numbers_from(0, 3.pow(6)).filter(shape => not fine.has(shape)) {
+      relations = if is_reversed { small_site(shape).reversed() } else { small_site(shape) }
+      add_small_site(4 * at, relations[..saved_before])
+      refusal = refusal_of_relations(4 * at, relations[saved_before..])
+      expect refusal.contains("new_relations_make_no_loop")
     }
   })
 }

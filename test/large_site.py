@@ -3,6 +3,7 @@
 import os
 import sys
 import threading
+import time
 from concurrent.futures import ThreadPoolExecutor
 
 sys.dont_write_bytecode = True
@@ -15,6 +16,14 @@ SPARE = DEPTH + 1
 
 def new_context():
     return server.expect(201, "POST", "/contexts", {"trench": 1, "description": "Silt"})["number"]
+
+
+def enter_sheet(status, lies_below, lies_above):
+    """Returns the reply to a sheet with the longest description, and how long it took."""
+    lists = {"lies_below": list(lies_below), "lies_above": list(lies_above)}
+    sheet = {**lists, "trench": 1, "description": "\U0001f3fa" * 4000}
+    began = time.time()
+    return server.timed(status, "POST", "/contexts", sheet), time.time() - began
 
 
 def dig_down(stop):
@@ -76,6 +85,18 @@ with serving() as server:
     # The search goes all the way down, and gives each bag once, though there are countless ways.
     assert [bag["context"] for bag in server.all_items(path)] == list(range(2, DEPTH + 1))
 
+    # Each side of the largest sheet has nearly the whole site beneath it. It's walked as often
+    # as for the smallest, and a walk for each relation takes over twenty times as long.
+    _, smallest_took = enter_sheet(201, [1000], [1100])
+    context, took = enter_sheet(201, range(1000, 1100), range(1100, 1200))
+    assert took < 3 * smallest_took + 2, (took, smallest_took)
+    assert sql(f"""
+        select above + below - {context["number"]} from relation
+        where {context["number"]} in (above, below) order by id
+        """) == [(number,) for number in range(1000, 1200)]
+    refusal, _ = enter_sheet(409, range(DEPTH - 99, DEPTH + 1), range(2000, 2100))
+    assert refusal["chain"] == list(range(2099, DEPTH - 98, 2))
+
     # A merge at the top reads all that these diggers write, and still has to get its turn.
     stop = threading.Event()
     with ThreadPoolExecutor(4) as pool:
@@ -85,7 +106,10 @@ with serving() as server:
                 server.timed(201, "POST", "/relations", {"above": new_context(), "below": 1})
                 server.timed(201, "POST", "/merges", {"keep": new_context(), "absorb": 1})
 
-            # So does an undo, which takes back the bags that they're adding.
+            # So does the largest sheet.
+            enter_sheet(201, range(1000, 1100), range(1100, 1200))
+
+            # And an undo, which takes back the bags that they're adding.
             merge = server.timed(201, "POST", "/merges", {"keep": new_context(), "absorb": 1})
             server.timed(200, "POST", f"/merges/{merge['id']}/undo", {"reason": "\U0001f3fa" * 4000})
         finally:
