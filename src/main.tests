@@ -953,6 +953,16 @@ test "a sheet's list has up to 100 numbers, and a bad one is refused before any 
   })
 }
 
+test "a sheet whose last relation can't be saved leaves nothing" {
+  with_server(() => {
+    dig(director(), 3)
+    expect refusal_of("alter table relation add check (below <> 3)") == "it was saved"
+    before = stored_rows()
+    expect add_sheet(director(), [1], [2, 3]).text_at("error") == "a value is invalid"
+    expect stored_rows() == before
+  })
+}
+
 test "a sheet can't name the number that it's about to get" {
   with_server(() => {
     dig(director(), 1)
@@ -1431,6 +1441,7 @@ fn set_up_team(name: Str) -> Customer {
   standing = merge(supervisor, numbers[0], numbers[3]).int_at("id")
   _ = add_bag(supervisor, numbers[3])
   relate_all(supervisor, [(numbers[3], numbers[2])])
+  _ = add_sheet(supervisor, [numbers[0], numbers[3]], [numbers[2]])
   _ = undo(supervisor, merge(supervisor, numbers[4], numbers[5]).int_at("id"))
 
   // The tests can't make up a `ListQuery`, so these give them some to copy.
@@ -1564,6 +1575,7 @@ fn open_site() -> List<TestClient> {
 fn send(client: TestClient, step: Step) -> Reply {
   match step.action {
     :relate(above, below) => relate(client, above, below)
+    :enter_sheet(lies_below, lies_above) => add_sheet(client, lies_below, lies_above)
     :merge(keep, absorb) => merge(client, keep, absorb, reason: step.by.name)
     :undo(id) => undo(client, id, reason: "{step.by.name} undid it")
     :withdraw(id) => client.delete("/relations/{id}")
@@ -1584,6 +1596,7 @@ fn send(client: TestClient, step: Step) -> Reply {
     :describe(number) => {
       client.patch("/contexts/{number}", json.object().text("description", step.by.name).finish())
     }
+    :list_contexts => client.get("/contexts")
     :read(listing, number) => client.get("/contexts/{number}{path_of(listing)}")
     :check(list, id) => client.get("/merges/{id}{path_to_check(list)}")
   }
@@ -1606,6 +1619,7 @@ table path_of(listing: model.Listing) -> Str {
 
 fn outcome_of(action: model.Action, reply: Reply) -> model.Outcome {
   match reply.status() {
+    400 => return :bad_request
     403 => return :forbidden
     404 => return :not_found
     409 if reply.text_at("code") == "loop" => return :looped(loop_in(reply))
@@ -1614,13 +1628,18 @@ fn outcome_of(action: model.Action, reply: Reply) -> model.Outcome {
   }
 
   expect reply.status() == match action {
-    :relate(_, _) | :merge(_, _) | :add_bag(_, _) => 201
+    :relate(_, _) | :enter_sheet(_, _) | :merge(_, _) | :add_bag(_, _) => 201
     :withdraw(_) => 204
     else => 200
   }
 
   match action {
     :relate(_, _) => :relations([json.decode<model.Relation>(reply.body)])
+    :enter_sheet(_, _) => {
+      context = json.decode<model.Context>(reply.body)
+      :sheet(context, column(director().get("/contexts/{context.number}/relations"), "id"))
+    }
+    :list_contexts => :contexts(json.decode<List<model.Context>>(reply.json_at("items")))
     :merge(_, _) | :undo(_) => :merges([json.decode<model.Merge>(reply.body)])
     :withdraw(_) => :withdrawn
     :add_bag(_, _) | :move_bag(_, _) | :relabel_bag(_, _, _) | :set_material(_, _) =>
@@ -1702,6 +1721,34 @@ test "the server agrees with the model through many merges and undos, in any ord
   })
 }
 
+// A supervisor merges two contexts, a digger enters a sheet, and then some merge may be undone.
+data SheetRound {
+  merge: (model.Number, model.Number),
+  sheet: (model.FewNumbers, model.FewNumbers),
+  undo: model.RecordId?,
+}
+
+type SheetRounds = List<SheetRound> where it.size <= 6
+
+test "the server agrees with the model on sheets among merges and undos" (rounds: SheetRounds) {
+  set_time_limit(5m)
+  with_server(() => {
+    (team, start) = open_busy_site()
+    var register = start
+    for round in rounds {
+      follow(team, edit register, [
+        Step { by: :sue, action: :merge(round.merge.0, round.merge.1) },
+        Step { by: :bo, action: :enter_sheet(round.sheet.0, round.sheet.1) },
+      ])
+      if round.undo is some(id) {
+        follow(team, edit register, [Step { by: :sue, action: :undo(id) }])
+      }
+    }
+
+    follow(team, edit register, model.every_checklist(7) + model.every_read())
+  })
+}
+
 // Corrects a record with the values that it already shows, a field at a time and then all at once.
 fn send_back(path: Str, fields: [Str]) {
   shown = director().get(path)
@@ -1755,7 +1802,6 @@ test "no number of a bag's own layer changes the bag" (pairs: Merges) {
 fn answers_but_the_history(client: TestClient) -> List<Text> {
   reads = model.every_read().filter(step => step.action is not :read(:merges, _))
   (reads + model.every_checklist(1)).map(step => send(client, step).body)
-    + [client.get("/contexts").body]
 }
 
 // Nor does this, and it compares the times too.
@@ -1850,11 +1896,13 @@ const rivals_of_a_merge: List<model.Action> = [
   :set_material(6, :bone),
   :add_bag(6, :bone),
   :describe(3),
-  :withdraw(1),   // from the context that's kept
-  :withdraw(2),   // from the one that's absorbed
-  :relate(3, 2),  // which the merge makes a repeat
-  :relate(4, 1),  // which makes a loop with the merge
-  :relate(1, 6),  // which joins the two
+  :withdraw(1),                  // from the context that's kept
+  :withdraw(2),                  // from the one that's absorbed
+  :relate(3, 2),                 // which the merge makes a repeat
+  :relate(4, 1),                 // which makes a loop with the merge
+  :relate(1, 6),                 // which joins the two
+  :enter_sheet([2], [3]),        // which makes a loop with the merge
+  :enter_sheet([1, 3, 6], [5]),  // which names both
   :merge(1, 3),
   :merge(3, 1),
   :merge(1, 6),
@@ -1900,8 +1948,10 @@ const rivals_of_an_undo: List<model.Action> = [
   :relabel_bag(3, none, 6),  // which then goes with context 6, or is refused
   :relabel_bag(6, none, 3),
   :relate(6, 5),
-  :relate(6, 4),  // which is a repeat until the undo
-  :relate(4, 6),  // which makes a loop until the undo
+  :relate(6, 4),           // which is a repeat until the undo
+  :relate(4, 6),           // which makes a loop until the undo
+  :enter_sheet([4], [6]),  // and so does this
+  :enter_sheet([5], [6, 3]),
   :withdraw(2),
   :describe(6),
   :read(:pottery_beneath, 6),
@@ -1922,6 +1972,34 @@ test "a bag that's recorded during an undo goes with its label" {
   race_under_faults([
     Step { by: :sue, action: :undo(1) },
     Step { by: :ann, action: :add_bag(6, :bone) },
+  ])
+}
+
+// Each of these meets a sheet that lies below context 2, and above both numbers of layer 3.
+const rivals_of_a_sheet: List<model.Action> = [
+  :relate(4, 1),           // which makes a loop with the sheet, and shares no context with it
+  :enter_sheet([4], [1]),  // the same
+  :merge(1, 4),            // the same
+  :enter_sheet([2], [3, 6]),
+  :withdraw(1),
+  :list_contexts,
+  :read(:relations, 3),  // which has two of its relations, or none
+  :read(:pottery_beneath, 1),
+]
+
+test "a sheet and anything that touches its neighbors happen one at a time" {
+  set_time_limit(5m)
+  race_in_any_order([
+    Step { by: :bo, action: :enter_sheet([2], [3, 6]) },
+    Step { by: :director, action: each(rivals_of_a_sheet) },
+  ])
+}
+
+test "of two sheets that would make a loop between them, one is saved whole and the other not at all" {
+  set_time_limit(5m)
+  race_under_faults([
+    Step { by: :ann, action: :enter_sheet([2], [3, 5]) },
+    Step { by: :bo, action: :enter_sheet([4], [5, 1]) },
   ])
 }
 

@@ -10,6 +10,8 @@ pub const context_count = 6
 // Few enough that steps often meet.
 pub type Number = Int where 1 <= it <= context_count
 
+pub type FewNumbers = List<Number> where it.size <= 3
+
 // A bag's, a relation's or a merge's id, which may not have been given out yet.
 pub type RecordId = Int where 1 <= it <= 8
 
@@ -29,6 +31,7 @@ pub type Checklist = bags | pottery | relations
 
 pub type Action =
   | relate(above: Number, below: Number)
+  | enter_sheet(lies_below: FewNumbers, lies_above: FewNumbers)
   | merge(keep: Number, absorb: Number)
   | undo(merge: RecordId)
   | withdraw(relation: RecordId)
@@ -37,6 +40,7 @@ pub type Action =
   | relabel_bag(RecordId, context: Number?, recorded_in: Number)
   | set_material(RecordId, Material)
   | describe(Number)
+  | list_contexts
   | read(Listing, Number)
   | check(Checklist, merge: RecordId)
 
@@ -44,7 +48,7 @@ pub data Step { by: Person, action: Action }
 
 // Reads all that the routes show of every context.
 pub fn every_read() -> List<Step> {
-  var steps = List<Step>()
+  var steps: List<Step> = [Step { by: :bo, action: :list_contexts }]
   for number in 1..=context_count {
     for listing in Listing.all { steps.push(Step { by: :bo, action: :read(listing, number) }) }
   }
@@ -104,10 +108,13 @@ pub data Merge is Json {
 // A write's reply is a list of the one record that it saved.
 pub type Outcome =
   | context(Context)
+  | contexts(List<Context>)
+  | sheet(Context, relation_ids: List<Int>)
   | bags(List<Bag>)
   | relations(List<Relation>)
   | merges(List<Merge>)
   | withdrawn
+  | bad_request
   | forbidden
   | not_found
   | conflict(code: Text)
@@ -142,13 +149,18 @@ pub fn Model.new() -> Model {
   }
 }
 
-fn Model.known_as(self, number: Int) -> Int { @contexts[number - 1].merged_into else number }
+fn Model.known_as(self, number: Int) -> Int {
+  @contexts.first_where(context => context.number == number)?.merged_into else number
+}
 
-fn Model.is_above(self, top: Int, bottom: Int, steps: Int = context_count) -> Bool {
-  steps > 0 and @relations.any(relation => {
-    relation.above == top
-      and (relation.below == bottom or @is_above(relation.below, bottom, steps - 1))
-  })
+fn Model.is_above(self, top: Int, bottom: Int, steps: Int? = none) -> Bool {
+  var level = Set.of([top])
+  for _ in 0..(steps else @contexts.size) {
+    level = Set.of(@relations.filter(each => level.has(each.above)).map(each => each.below))
+    if level.has(bottom) { return true }
+  }
+
+  false
 }
 
 fn Model.has_loop(self) -> Bool {
@@ -171,6 +183,7 @@ pub fn Model.accepts(edit self, exchange: Exchange) -> Bool {
   (by, outcome) = (exchange.step.by, exchange.outcome)
   match exchange.step.action {
     :relate(above, below) => @relate(by, above, below, outcome)
+    :enter_sheet(lies_below, lies_above) => @enter_sheet(by, lies_below, lies_above, outcome)
     :merge(keep, absorb) => @merge(by, @known_as(keep), @known_as(absorb), outcome)
     :undo(id) => outcome == @undo(by, id)
     :withdraw(id) => outcome == @withdraw(by, id)
@@ -189,6 +202,7 @@ pub fn Model.accepts(edit self, exchange: Exchange) -> Bool {
     }
     :set_material(id, material) => outcome == @correct_bag(by, id, bag => Bag { ..bag, material })
     :describe(number) => outcome == @describe(by, number)
+    :list_contexts => outcome == :contexts(@contexts)
     :read(listing, number) => outcome == @read(listing, number)
     :check(list, id) => outcome == @to_check(list, id)
   }
@@ -220,6 +234,60 @@ fn Model.relate(
   self = changed
   @relations_during += @with_each_standing_merge(id)
   outcome == :relations([relation])
+}
+
+fn Model.enter_sheet(
+  edit self,
+  by: Person,
+  lies_below: [Int],
+  lies_above: [Int],
+  outcome: Outcome,
+) -> Bool {
+  if [lies_below, lies_above].any(
+    list => list.any(number => list.count(each => each == number) > 1)
+  ) {
+    return outcome == :bad_request
+  }
+
+  (number, ids) = if outcome is :sheet(saved, relation_ids) {
+    (saved.number, copy relation_ids)
+  } else {
+    (0, List<Int>())
+  }
+
+  context = Context {
+    number,
+    trench: 1,
+    description: "Brown silt",
+    recorded_by: by.id,
+    merged_into: none,
+  }
+
+  ends = lies_below.map(upper => (upper, number)) + lies_above.map(lower => (number, lower))
+  added = List.filled_by(ends.size, at => Relation {
+    id: ids.get(at) else 0,
+    above: @known_as(ends[at].0),
+    below: @known_as(ends[at].1),
+    recorded_above: ends[at].0,
+    recorded_below: ends[at].1,
+    recorded_by: by.id,
+  })
+
+  changed = Model {
+    ..self,
+    contexts: (@contexts + [context]).sorted_by(each => each.number),
+    relations: (@relations + added).sorted_by(each => each.id),
+  }
+
+  // The chain is a shortest loop through the new context, with that left out.
+  if changed.has_loop() {
+    return outcome is :looped(chain)
+      and changed.is_shortest_chain([number] + chain + [number], number, number)
+  }
+
+  self = changed
+  for id in ids { @relations_during += @with_each_standing_merge(id) }
+  outcome == :sheet(context, added.map(relation => relation.id))
 }
 
 fn Model.merge(edit self, by: Person, kept: Int, absorbed: Int, outcome: Outcome) -> Bool {
@@ -265,16 +333,16 @@ fn Model.undo(edit self, by: Person, id: Int) -> Outcome {
   if @merges[at].undone_by is not none { return :conflict("already_undone") }
   @merges[at] = Merge { ..@merges[at], undone_by: by.id, undo_reason: "{by.name} undid it" }
 
-  layers = @contexts.map(context => @layer_by_history(context.number))
+  layers = Map.of(@contexts, context => (context.number, @layer_by_history(context.number)))
   for edit context in @contexts {
-    layer = layers[context.number - 1]
+    layer = layers[context.number]
     context.merged_into = if layer == context.number { none } else { layer }
   }
 
-  for edit bag in @bags { bag.context = layers[bag.recorded_in - 1] }
+  for edit bag in @bags { bag.context = layers[bag.recorded_in] }
   for edit relation in @relations {
-    relation.above = layers[relation.recorded_above - 1]
-    relation.below = layers[relation.recorded_below - 1]
+    relation.above = layers[relation.recorded_above]
+    relation.below = layers[relation.recorded_below]
   }
 
   :merges([@merges[at]])
