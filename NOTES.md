@@ -29,7 +29,7 @@
 - A layer's history has each merge whose `kept` or `absorbed` is one of its numbers, so an undone merge shows on both sides.
 - A merge's lists to check have what was recorded later than `merged_at` and no later than any `undone_at`, and is now in the layer of its `kept` or its `absorbed`.
 - A record's, a merge's or an undo's time is when its save began. So a record that's saved during a long undo isn't on that merge's lists to check.
-- Merges and undos are saved one at a time, so a small one may wait for a large one.
+- Merges and undos are saved one at a time, so a small one may wait for a large one. So may a sheet with more than one number.
 - A context's own pottery isn't beneath it. Only the bags of lower contexts are listed.
 - A record is corrected by whoever made it, or by a supervisor.
 - Only the director hands out tokens.

@@ -107,6 +107,10 @@ fn main() {
   var opened = db.open_from_settings(db.all_serializable())
   opened.migrate<database.Migrations>()
 
+  // A long sheet conflicts with most other saves near it, so in a rush one of them can lose the
+  // usual 16 tries within a second. The request's time limit still applies.
+  opened.max_attempts = 100
+
   // Up to four cores serve requests. They share what's created above, and the database's
   // connections. Each has its own copy of anything that's created inside this call.
   cores.each(config.core_count(port), _ => {

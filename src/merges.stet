@@ -108,6 +108,13 @@ fn take_turn(edit tx: Tx) {
   tx.execute("select pg_advisory_xact_lock(hashtext('renumber'))")
 }
 
+// Waits for any merge or undo that's being saved, and keeps the next waiting until this transaction
+// ends. A sheet's foreign keys lock its neighbors one by one, so it could deadlock with either.
+// Sheets don't wait for each other.
+pub fn hold_off(edit tx: Tx) {
+  tx.execute("select pg_advisory_xact_lock_shared(hashtext('renumber'))")
+}
+
 // Has the foreign keys find each renumbered context's rows by the number that they were recorded
 // with. Postgres would otherwise plan for the layer's own number. If that had no rows when the
 // table was measured, as just after a merge, it would read the whole layer once for each of its

@@ -11,6 +11,7 @@ import ./contexts
 import ./fields { ListQuery, NoFilter }
 import ./loops
 import ./matrix { Neighbors, Relation, leads_down }
+import ./merges
 
 pub fn add_routes(edit router: http.Router<Text>) {
   router.change("POST /relations", add_relation)
@@ -90,6 +91,7 @@ pub fn save_sheet(
   recorded_as: Neighbors,
 ) {
   recorded = recorded_as.relations_with(context)
+  if recorded.size > 1 { merges.hold_off(edit tx) }
   for at, relation in neighbors.relations_with(context) {
     tx.execute("""
       insert into {access.relations_to_write(member)}
@@ -149,6 +151,9 @@ pub fn beneath(member: Member, tops: [Int]) -> sql.Rows<Beneath> {
 // The relations on every chain that begins at one of `tops`. Their order decides between equally
 // short chains, so it mustn't be that of the stored rows, which a merge and its undo change.
 pub fn down_from(member: Member, edit tx: Tx, tops: [Int]) -> List<Relation> {
+  // Until it has measured the table, Postgres may spend 100 ms compiling a walk that takes 2. A
+  // save that's so slow loses to every quicker one, and can run out of tries.
+  tx.execute("set local jit = off")
   tx.all<Relation>("""
     select above, below from {access.relations(member)}
     where above = any({tops}::int8[] || array(select number from {beneath(member, tops)} lower))
