@@ -11,7 +11,7 @@ import server/verbs { Verbs }
 import ./access { Contexts, Member }
 import ./fields { Description, ListQuery }
 import ./loops
-import ./matrix { Neighbors }
+import ./matrix { Neighbors, leads_between }
 import ./relations
 import ./trenches
 
@@ -63,6 +63,29 @@ data Sheet is Json {
 }
 
 fn add_context(member: Member, edit tx: Tx, sheet: Sheet) -> Created<Context> {
+  // It's related to the layers that were asked for, each on the right side, and by the numbers that
+  // were given.
+  claim if succeeds { relations.save_sheet returned _ }
+  claim before relations.save_sheet(_, _, _, saved, given) {
+    given.uppers == sheet.lies_below
+      and given.lowers == sheet.lies_above
+      and current_numbers(numbers: sheet.lies_below) returned saved.uppers
+      and current_numbers(numbers: sheet.lies_above) returned saved.lowers
+  }
+
+  // Whenever the check finds a loop, the refusal shows a chain from a lower neighbor to an upper
+  // one.
+  claim after matrix.loop_from_inserting(_, _) returned some(_) { loops.refusal called }
+  claim before loops.refusal(_, chain) {
+    any current_numbers(_, _, upper_numbers) returned uppers {
+      any current_numbers(_, _, lower_numbers) returned lowers {
+        upper_numbers == sheet.lies_below
+          and lower_numbers == sheet.lies_above
+          and any relations.down_from returned lower { leads_between(lower, chain, lowers, uppers) }
+      }
+    }
+  }
+
   trenches.must_exist(member, edit tx, sheet.trench)
   neighbors = Neighbors {
     uppers: current_numbers(member, edit tx, sheet.lies_below),

@@ -217,7 +217,16 @@ pub fn loop_from_inserting(relations: [Relation], neighbors: Neighbors) -> List<
     every context: Int { has_loop(inserted(relations, context, neighbors)) }
   }
 
-  chain_down(relations, neighbors.lowers, neighbors.uppers)
+  chain = chain_down(relations, neighbors.lowers, neighbors.uppers) else {
+    proof inserting_is_safe(relations, neighbors)
+    return none
+  }
+
+  prove every context: Int { has_loop(inserted(relations, context, neighbors)) } by {
+    inserting_joins_its_ends(relations, context, neighbors, chain)
+  }
+
+  chain
 }
 
 // ## The search
@@ -260,8 +269,7 @@ fn ways_down_to(relations: [Relation], bottoms: [Int]) -> Map<Int, Way> {
   claim are_ways_down(relations, result, bottoms) and has_all_above(relations, result)
 
   uppers = contexts_directly_above(relations)
-  var ways = Map<Int, Way>(), found = copy bottoms, done = 0
-  for bottom in bottoms { ways[bottom] = Way { next: bottom, steps: 0 } }
+  var ways = ways_of_no_steps(bottoms), found = copy bottoms, done = 0
   while done < found.size {
     invariant are_ways_down(relations, ways, bottoms)
     invariant every context: Int { ways.has(context) == found.has(context) }
@@ -298,6 +306,15 @@ fn ways_down_to(relations: [Relation], bottoms: [Int]) -> Map<Int, Way> {
     done += 1
   }
 
+  ways
+}
+
+fn ways_of_no_steps(bottoms: [Int]) -> Map<Int, Way> {
+  claim every context: Int { result.has(context) == bottoms.has(context) }
+  claim every _, way in result { way.steps == 0 }
+
+  var ways = Map<Int, Way>()
+  for bottom in bottoms { ways[bottom] = Way { next: bottom, steps: 0 } }
   ways
 }
 

@@ -227,6 +227,92 @@ proof fn merging_joins_its_ends(relations: [Relation], kept: Int, absorbed: Int,
   is_witness(merged(relations, kept, absorbed), Chain { contexts: renumbered })
 }
 
+// ## Inserting a context
+
+spec fn has_no_chain_between(relations: [Relation], tops: [Int], bottoms: [Int]) -> Bool {
+  every top in tops {
+    every bottom in bottoms { has_no_chain(relations, top, bottom) }
+  }
+}
+
+// The only new relations are those between the context and its neighbors.
+proof fn what_inserting_adds(relations: [Relation], context: Int, neighbors: Neighbors) {
+  claim every above: Int {
+    every below: Int {
+      is_directly_above(inserted(relations, context, neighbors), above, below)
+        == (is_directly_above(relations, above, below)
+          or (below == context and neighbors.uppers.has(above))
+          or (above == context and neighbors.lowers.has(below)))
+    }
+  }
+}
+
+// A chain that leaves the new context is an old one from a lower neighbor. So it meets no upper
+// one, and never comes back.
+proof fn leaves_for_good(
+  relations: [Relation],
+  context: Int,
+  neighbors: Neighbors,
+  chain: [Int],
+  bottom: Int,
+) {
+  require is_new(relations, context, neighbors)
+  require has_no_chain_between(relations, neighbors.lowers, neighbors.uppers)
+  require chain.size > 1
+  require leads_down(inserted(relations, context, neighbors), chain, context, bottom)
+  claim bottom != context
+  claim neighbors.lowers.has(chain[1]) and leads_down(relations, chain[1..], chain[1], bottom)
+  decreases chain.size
+
+  (before, previous) = (chain[..chain.size - 1], chain[chain.size - 2])
+  what_inserting_adds(relations, context, neighbors)
+  prove is_directly_above(inserted(relations, context, neighbors), previous, bottom)
+  if chain.size > 2 {
+    leaves_for_good(relations, context, neighbors, before, previous)
+    so_far = Chain { contexts: before[1..] }
+    prove leads_down(relations, so_far.contexts, chain[1], previous)
+    prove not neighbors.uppers.has(previous)
+    prove is_directly_above(relations, previous, bottom)
+  }
+}
+
+proof fn no_loop_after_insert(
+  relations: [Relation],
+  context: Int,
+  neighbors: Neighbors,
+  chain: [Int],
+) {
+  require is_new(relations, context, neighbors) and not has_loop(relations)
+  require has_no_chain_between(relations, neighbors.lowers, neighbors.uppers)
+  claim not is_loop(inserted(relations, context, neighbors), chain)
+
+  if is_loop(inserted(relations, context, neighbors), chain) {
+    if chain.find(context) is some(start) {
+      // A loop through the new context may as well begin there.
+      loop_from(inserted(relations, context, neighbors), chain, start)
+      leaves_for_good(relations, context, neighbors, chain[start..] + chain[1..start + 1], context)
+    } else {
+      what_inserting_adds(relations, context, neighbors)
+      is_witness(relations, Chain { contexts: chain })
+    }
+  }
+}
+
+// A chain from a lower neighbor to an upper one is a loop, with the new context at each end.
+proof fn inserting_joins_its_ends(
+  relations: [Relation],
+  context: Int,
+  neighbors: Neighbors,
+  chain: [Int],
+) {
+  require leads_between(relations, chain, neighbors.lowers, neighbors.uppers)
+  claim has_loop(inserted(relations, context, neighbors))
+
+  what_inserting_adds(relations, context, neighbors)
+  closed = Chain { contexts: [context] + chain + [context] }
+  is_witness(inserted(relations, context, neighbors), closed)
+}
+
 // ## From the relations that were read to the whole site
 
 // A chain from `top` never leaves the relations that were read.
@@ -285,5 +371,46 @@ proof fn merging_is_safe(lower: [Relation], kept: Int, absorbed: Int) {
     // The prover can do without this half, but the argument needs both.
     site_has_no_chain(lower, site.relations, absorbed, kept)
     merging_adds_no_loop(site.relations, kept, absorbed)
+  }
+}
+
+proof fn inserting_is_safe(lower: [Relation], neighbors: Neighbors) {
+  require has_no_chain_between(lower, neighbors.lowers, neighbors.uppers)
+  claim is_safe_to_insert(lower, neighbors)
+
+  prove every site: Site {
+    every context: Int {
+      if (every top in neighbors.lowers { has_all_from(lower, site.relations, top) })
+          and is_new(site.relations, context, neighbors)
+          and not has_loop(site.relations) {
+        not has_loop(inserted(site.relations, context, neighbors))
+      }
+    }
+  } by {
+    inserting_adds_no_loop(lower, site.relations, context, neighbors)
+  }
+}
+
+proof fn inserting_adds_no_loop(
+  lower: [Relation],
+  site: [Relation],
+  context: Int,
+  neighbors: Neighbors,
+) {
+  require has_no_chain_between(lower, neighbors.lowers, neighbors.uppers)
+  require every top in neighbors.lowers { has_all_from(lower, site, top) }
+  require is_new(site, context, neighbors) and not has_loop(site)
+  claim not has_loop(inserted(site, context, neighbors))
+
+  prove every top in neighbors.lowers {
+    every bottom in neighbors.uppers { has_no_chain(site, top, bottom) }
+  } by {
+    site_has_no_chain(lower, site, top, bottom)
+  }
+
+  prove every chain: Chain {
+    not is_loop(inserted(site, context, neighbors), chain.contexts)
+  } by {
+    no_loop_after_insert(site, context, neighbors, chain.contexts)
   }
 }
