@@ -265,14 +265,12 @@ proof fn leaves_for_good(
   decreases chain.size
 
   (before, previous) = (chain[..chain.size - 1], chain[chain.size - 2])
-  what_inserting_adds(relations, context, neighbors)
   prove is_directly_above(inserted(relations, context, neighbors), previous, bottom)
   if chain.size > 2 {
     leaves_for_good(relations, context, neighbors, before, previous)
-    so_far = Chain { contexts: before[1..] }
-    prove leads_down(relations, so_far.contexts, chain[1], previous)
+
+    // Only an upper neighbor has a relation that leads back.
     prove not neighbors.uppers.has(previous)
-    prove is_directly_above(relations, previous, bottom)
   }
 }
 
