@@ -31,3 +31,35 @@ The owner has since had the last of these fixed, and decided that the rest stay 
 - **A search that's read in pages can miss bags without warning,** if a merge or a relation brings older bags beneath it between two pages.
 - **Revoking a token doesn't stop a request that's under way.** A merge whose body came a second after the revocation was saved, and so was one that was waiting for a lock. One whose body came three seconds after was refused.
 - **A misspelled or empty filter is ignored.** `?materal=pottery` and `?material=` list every material.
+
+## 2027-01-07, a second independent review
+
+### What was tried
+All of it was against the built program and a real Postgres 15, on four cores.
+- Strangers, odd lists, text, numbers, queries and cursors, and keys that were repeated or reused.
+- 16,000 random steps on 40 sites against a separate model, with sheets, merges, undos, corrections and the lists to check, in pages of 1 to 1,000.
+- Four copies starting at once on an empty database, a kill during a large undo, and 15 kills while the largest sheet was sent, each followed by four retries at once.
+- A site of 245,000 relations, 30 people entering the largest sheet at once, and large merges and undos while one digger kept working.
+- Loops written by another program, in six ways.
+- Five slips in a copy, to see what the claims permit. All were still proved: a sheet's relations given to the wrong context, its two sides swapped as they're written, a number dropped as it's looked up, a correction that starts from the wrong label, and an undo that looks up the wrong merge.
+
+No request made a loop, left part of a sheet, lost a bag or a relation, or let a digger merge.
+
+### Bugs, worst first
+1. **A large layer can't be merged, or its merge undone, while sheets are being entered in another trench.** Record 2,000 test pits, each a topsoil with 40 bags and one context below it, and merge the topsoils into context 1. In a second trench, with no relation to the first, have one digger enter a sheet every 2 s, each with the last as its `lies_below`. Now merge 1 into a new context. It makes no loop and shares no context with those sheets, so it should get 201 within seconds: alone it takes 2.6 s. It got 503 after 30 s, and so did the undo of such a merge, which takes 2.4 s alone. Nothing was changed, and both worked once the digger stopped.
+   - That happened in all eight tries, with a sheet every 1 or 2 s, in the other trench or beneath the layer. One `POST /relations` a second beneath the layer did it to the merge too, and one withdrawal a second did it to the undo.
+   - With README.md's 4,000 contexts and 80,000 bags, a sheet every 3 s was enough. With one every 4 s, they took 11 s and 17 s instead of 4 s. A layer of 1,000 pits got through in under 8 s.
+2. **Another program can commit a loop.** This takes an unusual writer, such as an import that keeps its own ids, and no route does it. With contexts 1 and 2, and a bag in 1, run the SQL below. It should be refused: README.md says that the database checks for a loop whichever program writes, and asks only that it be serializable. It was committed, and `GET /contexts/1/bags-beneath` then listed context 1's own bag. With rising ids, or without `set constraints`, such a loop is refused.
+
+       begin isolation level serializable;
+       set constraints all immediate;
+       insert into relation (id, above, below, recorded_above, recorded_below, recorded_by) values (6, 2, 1, 2, 1, 1);
+       insert into relation (id, above, below, recorded_above, recorded_below, recorded_by) values (5, 1, 2, 1, 2, 1);
+       commit;
+
+### For the owner to decide
+Each of these follows the rules as they're written, and each was seen.
+- **A relation that's refused as `already_recorded` is missing after an undo.** Record 1 above 2, and merge 3 into 2. A digger's "1 above 3" gets 409, so they take it as recorded. After the undo, 3's pottery isn't beneath 1, and the list to check is empty. A sheet keeps both numbers for just this reason.
+- **A merge that's asked for by an old number can outlast an undo with the wrong context.** Merge 3 into 2, send `{"keep": 1, "absorb": 3}`, and undo the first merge. Now 2 is part of 1 and 3 isn't, though the supervisor said that 3 was. The history doesn't show that 3 was asked for, and no list has merges to check.
+- **A bag that's recorded while an undo is under way drops off the list to check.** It was listed until the undo finished, and not afterwards. NOTES.md says this of a long undo, but it also happened with the smallest, which had to wait 2 s for someone else's large merge.
+- **A bag that's moved into a merged layer is never on the list to check,** if it was recorded before the merge. README.md says so, but corrections leave no trace, so there's no other way to find it.
