@@ -63,3 +63,28 @@ Each of these follows the rules as they're written, and each was seen.
 - **A merge that's asked for by an old number can outlast an undo with the wrong context.** Merge 3 into 2, send `{"keep": 1, "absorb": 3}`, and undo the first merge. Now 2 is part of 1 and 3 isn't, though the supervisor said that 3 was. The history doesn't show that 3 was asked for, and no list has merges to check.
 - **A bag that's recorded while an undo is under way drops off the list to check.** It was listed until the undo finished, and not afterwards. NOTES.md says this of a long undo, but it also happened with the smallest, which had to wait 2 s for someone else's large merge.
 - **A bag that's moved into a merged layer is never on the list to check,** if it was recorded before the merge. README.md says so, but corrections leave no trace, so there's no other way to find it.
+
+## 2027-01-07, a third independent review
+
+### What was tried
+All of it was against the built program and a real Postgres 15, on four cores. The code is as the second review found it, so its two bugs are still open.
+- A site recorded wholly through the routes, by 12 diggers and 2 supervisors at once: 20,000 contexts, 57,000 bags, 756 merges and 177 undos. The tables and ten searches matched the replies.
+- The link to the database cut 4,940 times, often at a commit, while eight people saved and retried by key. Each write was saved once.
+- An upgrade through three earlier builds with data, all four builds serving at once, a backup and restore, and then undoing every merge in a random order.
+- A large merge and its undo beside bags, corrections, plain contexts and searches. Up to 30 loop checks at once on sites of 20,000 and 45,000 contexts, and up to 12 on one of 120,000.
+- Odd corrections, paths, methods and keys, 30 pages of 24 MB at once, 17 bad writes by another program, and README.md's example on a release.
+
+No request made a loop, left part of a sheet, lost a bag or a relation, or gave a wrong search.
+
+### Bugs, worst first
+1. **Recording or correcting any context also blocks a large merge or undo.** This widens the second review's first bug, whose cases all wrote relations. Take its layer of 2,000 pits and 80,000 bags. In another trench, send `POST /contexts` every 2 s, with only `trench` and `description`. Merge the layer into a new context, or undo that. Those contexts have no relations and no bags, so it should succeed within seconds: alone it takes 2.6 s. It got 503 after 30 s in all six tries, with a context every 1 or 2 s, and worked once they stopped.
+   - Correcting one unrelated context's description did the same, in three tries of four. Recording and correcting bags didn't, even in the layer itself.
+2. **On a very large site, a dozen good saves at once can all fail.** Record 120,000 contexts, each directly above the next two. Have 12 people each send one sheet at once, with `lies_below` [10] and `lies_above` [12], then [15] and [17], and so on. None makes a loop, and one alone takes 1.5 s, so all should get 201. One got 500, "this needs more CPU time than a request's limit of 250 ms: it may have been done". When a digger also entered a sheet at the bottom each second, none was saved: four got that 500, and eight got 503 after 30 s.
+   - Both happened on a second site too, and with 12 relations or 12 merges in place of the sheets. It takes that size and that crowd: eight at once were all saved, and so were 30 on a site of 45,000.
+
+### For the owner to decide
+Each of these follows the rules as they're written, and each was seen. In the first three, the merge's lists to check were empty.
+- **An edit form that's open across an undo moves the bag, and erases its label.** Record a bag in 3, and merge 3 into 2, so that the form shows `context` 2. Undo that, and send the form with a new description and that `context`. It gets 200, the bag is now in 2, and its `recorded_in` is 2. A form that also sends `recorded_in` is safe, and gets 409.
+- **Withdrawing what looks like a duplicate loses a relation after an undo.** Record 1 above 2 and 1 above 3, and merge 3 into 2. Both now read 1 above 2. Withdraw the second, and undo the merge. Now 3 has no relations, and its pottery isn't beneath 1. It was decided before there were undos that a withdrawal leaves no trace.
+- **A correction between two merged numbers is accepted and forgotten.** Record a bag in 2, merge 3 into 2, and correct the bag's `context` to 3. It gets 200, and after an undo the bag is in 2. README.md says to give `recorded_in`, but the reply doesn't.
+- **One imported bag can stop every search above it.** The database lets another program give a bag a description of 4,001 characters. That bag, and each page of a list or a search that has it, then gets 500. So does a correction to shorten it, so only SQL can mend it.
