@@ -731,6 +731,41 @@ test "a merge and its undo don't change which of two equally short chains is sho
   })
 }
 
+test "a relation that's recorded by a merged number is still there after the undo" {
+  with_server(() => {
+    (ann, sue) = (join("ann"), join("sue", :supervisor))
+    dig(ann, 7)
+    _ = add_bag(ann, 3)
+    relate_all(ann, [(1, 2)])
+    expect merge(sue, 2, 3).status() == 201
+
+    saved = relate(ann, 1, 3)
+    expect saved.status() == 201
+    expect ["above", "below", "recorded_below"].map(field => saved.int_at(field)) == [1, 2, 3]
+    for below in [3, 2] {
+      repeated = relate(ann, 1, below)
+      expect repeated.status() == 409 and repeated.text_at("code") == "already_recorded"
+    }
+
+    expect loop_in(relate(ann, 3, 1)) == [2, 1, 2] and relations_of(ann, 2).size == 2
+
+    expect undo(sue, 1).status() == 200 and ids_to_check(ann, 1) == ([], [saved.int_at("id")])
+    expect relations_of(ann, 2) == [(1, 2)] and relations_of(ann, 3) == [(1, 3)]
+    expect pottery_beneath(ann, 1) == [1]
+
+    // Of twelve people who send the same numbers at once, one records them.
+    expect merge(sue, 4, 1).status() == 201
+    replies = tasks.map_index(12, _ => relate(ann, 4, 3))
+    expect replies.count(reply => reply.status() == 201) == 1
+    expect 11 == replies.count(reply => {
+      reply.status() == 409 and reply.text_at("code") == "already_recorded"
+    })
+
+    page = ann.get("/contexts/3/relations")
+    expect column(page, "above") == [4, 4] and column(page, "recorded_above") == [1, 4]
+  })
+}
+
 // ## What to check after a merge
 
 // Returns the ids of a merge's bags to check, and those of its relations.
