@@ -1858,6 +1858,47 @@ test "a merge that's followed at once by its undo leaves every answer as it was"
   })
 }
 
+// Whether the register has a relation that was recorded with these numbers, between their layers.
+fn lies_between(client: TestClient, above: Int, below: Int) -> Bool {
+  (upper, lower) = (merged_into(client, above) else above, merged_into(client, below) else below)
+  page = client.get("/contexts/{above}/relations")
+  json.decode<List<model.Relation>>(page.json_at("items")).any(each => {
+    (each.recorded_above, each.recorded_below, each.above, each.below)
+      == (above, below, upper, lower)
+  })
+}
+
+// Nor does this. It tries every pair of numbers, and only goes by what the digger was told.
+test "a relation that's saved or already recorded stays between the numbers that were given" (
+  pairs: Merges,
+  undos: FewIds,
+) {
+  set_time_limit(5m)
+  with_server(() => {
+    _ = open_busy_site()
+    client = director()
+    for (keep, absorb) in pairs { _ = merge(client, keep, absorb) }
+
+    var told = List<(Int, Int)>()
+    for above in 1..=model.context_count {
+      for below in 1..=model.context_count {
+        reply = relate(client, above, below)
+        if reply.status() == 201 or reply.text_at("code") == "already_recorded" {
+          told.push((above, below))
+        } else {
+          expect reply.text_at("code") == "loop"
+        }
+      }
+    }
+
+    for id in undos { _ = undo(client, id) }
+    for (above, below) in told { expect lies_between(client, above, below) }
+
+    for id in 1..=pairs.size + 1 { _ = undo(client, id) }
+    for (above, below) in told { expect relations_of(client, above).has((above, below)) }
+  })
+}
+
 // ## Races against the model
 // Whatever two people send at once, the replies and the register have to be as if one went first.
 
@@ -1933,7 +1974,7 @@ const rivals_of_a_merge: List<model.Action> = [
   :describe(3),
   :withdraw(1),                  // from the context that's kept
   :withdraw(2),                  // from the one that's absorbed
-  :relate(3, 2),                 // which the merge makes a repeat
+  :relate(3, 2),                 // which the merge makes a second record of 1 above 2
   :relate(4, 1),                 // which makes a loop with the merge
   :relate(1, 6),                 // which joins the two
   :enter_sheet([2], [3]),        // which makes a loop with the merge
@@ -1983,7 +2024,7 @@ const rivals_of_an_undo: List<model.Action> = [
   :relabel_bag(3, none, 6),  // which then goes with context 6, or is refused
   :relabel_bag(6, none, 3),
   :relate(6, 5),
-  :relate(6, 4),           // which is a repeat until the undo
+  :relate(6, 4),           // which is a second record of 3 above 4 until the undo
   :relate(4, 6),           // which makes a loop until the undo
   :enter_sheet([4], [6]),  // and so does this
   :enter_sheet([5], [6, 3]),

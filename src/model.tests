@@ -219,9 +219,12 @@ fn Model.relate(
   recorded_below: Int,
   outcome: Outcome,
 ) -> Bool {
-  (above, below) = (@known_as(recorded_above), @known_as(recorded_below))
-  if @is_above(above, below, steps: 1) { return outcome == :conflict("already_recorded") }
+  recorded = @relations.map(each => (each.recorded_above, each.recorded_below))
+  if recorded.has((recorded_above, recorded_below)) {
+    return outcome == :conflict("already_recorded")
+  }
 
+  (above, below) = (@known_as(recorded_above), @known_as(recorded_below))
   id = if outcome is :relations([saved]) { saved.id } else { 0 }
   relation = Relation { id, above, below, recorded_above, recorded_below, recorded_by: by.id }
   changed = Model { ..self, relations: (@relations + [relation]).sorted_by(each => each.id) }
