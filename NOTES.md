@@ -20,6 +20,7 @@
 14. A merge that's followed at once by its undo leaves every answer as it was, apart from the history.
 15. A context sheet is saved whole or not at all. One that's refused leaves no context and no relation, and nobody ever sees part of one.
 16. Once it's saved, a relation from a sheet is like any other: in lists, in searches, in merges and undos, and in who may withdraw it.
+17. A relation that someone is told is saved or already recorded stays between the two numbers that they gave, through any merges and undos, until it's withdrawn.
 
 ## Other rules
 - Two contexts can't be merged while one is recorded directly above the other, since that would put the layer above itself. The relation has to be withdrawn first.
@@ -39,7 +40,7 @@
 - A trench's name is unique, by its exact spelling. A context stays in the trench that it was recorded in, even once it's merged with one in another.
 - Lists of contexts include those that were merged away.
 - A name has 1 to 100 characters and isn't blank. A description or a reason has up to 4,000.
-- Recording a relation that's already there gets 409 `already_recorded`. One that only follows from others is accepted. So are two numbers of one layer in one list of a sheet, which make two relations.
+- A relation that only follows from others is accepted. So are two numbers of one layer in one list of a sheet, which make two relations.
 - A sheet is checked for a bad list (400), then for a trench or a number that doesn't exist (404), and then for a loop (409). So a number that's in both of its lists gets 409, and not 400.
 - If an item of a sheet's list isn't a whole number, the 400's `field` names that item, as in `lies_below[1]`.
 - If both contexts of a merge had a relation with a third, both records stay. The two layers are related until both are withdrawn.

@@ -30,7 +30,7 @@ pub data Record is Json, Row {
   recorded_at: Moment,
 }
 
-data NewRelation is Json { above: Int, below: Int }
+data NewRelation is Json, Row { above: Int, below: Int }
 
 // The transaction is serializable, so if another one changes the relations that this one has
 // checked, one of the two is run again and sees the other's work.
@@ -58,7 +58,7 @@ fn add_relation(member: Member, edit tx: Tx, new: NewRelation) -> Created<Record
     below: contexts.current_number(member, edit tx, new.below),
   }
 
-  if is_recorded(member, edit tx, relation) {
+  if is_recorded(member, edit tx, relation, recorded_as: new) {
     fail error.conflict("that relation is already recorded", code: "already_recorded")
   }
 
@@ -103,12 +103,14 @@ pub fn save_sheet(
   }
 }
 
-fn is_recorded(member: Member, edit tx: Tx, relation: Relation) -> Bool {
-  tx.one<Int>("""
-    select id from {access.relations(member)}
-    where above = {relation.above} and below = {relation.below} limit 1
+// A record with other numbers of the same layers doesn't count, since an undo may part them.
+fn is_recorded(member: Member, edit tx: Tx, relation: Relation, recorded_as: NewRelation) -> Bool {
+  between_the_layers = tx.all<NewRelation>("""
+    select recorded_above as above, recorded_below as below from {access.relations(member)}
+    where above = {relation.above} and below = {relation.below}
     """)
-    is not none
+
+  between_the_layers.has(recorded_as)
 }
 
 // This is how a wrong relation is taken out of a loop's chain.
