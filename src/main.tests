@@ -1078,6 +1078,32 @@ test "a name has up to 100 characters, and a description or a reason up to 4,000
   })
 }
 
+test "a bag that another program gave a long description is shown whole, and can be corrected" {
+  with_server(() => {
+    ann = join("ann")
+    dig(ann, 4)
+    _ = add_bag(ann, 3)
+    relate_all(ann, [(4, 3)])
+    too_long = "é".repeat(4001)
+    expect refusal_of("update bag set description = {too_long}") == "it was saved"
+
+    shown = ann.get("/bags/1")
+    expect shown.status() == 200 and shown.text_at("description") == too_long
+    expect ann.get("/contexts/4/bags-beneath?material=pottery").json_at("items.0") == shown.body
+
+    corrected = ann.patch("/bags/1", `{"material":"bone"}`)
+    expect corrected.status() == 200 and corrected.text_at("material") == "bone"
+    expect corrected.text_at("description") == too_long
+
+    for body in [json.object().text("description", too_long).finish(), `{"description":null}`] {
+      expect refused_field(ann.patch("/bags/1", body)) == "description"
+    }
+
+    shortened = ann.patch("/bags/1", `{"description":"Rib"}`)
+    expect shortened.status() == 200 and shortened.text_at("description") == "Rib"
+  })
+}
+
 // Each place in a path, a query or a body where a request names a record, with N for its number.
 const places_that_name_a_record: List<(Text, Text, Text)> = [
   ("POST", "/accounts/N/token", ""),
