@@ -1252,6 +1252,56 @@ test "every list refuses an empty filter, and one that has no name" {
   })
 }
 
+// Records one of everything, as another program might, with `text` wherever a table takes text.
+// Context 1 lies on 2, each has a bag, and 3 was merged into 1 while they were recorded.
+fn import_with_text(text: Str) {
+  expect "it was saved" == refusal_of("""
+    with accounts as (insert into account (name, role) values ({text}, 'digger')),
+      trenches as (insert into trench (name) values ({text}))
+    insert into context (trench, description, recorded_by)
+    select 1, {text}, 1 from generate_series(1, 3)
+    """)
+  expect "it was saved" == refusal_of("""
+    with renumbered as (update context set merged_into = 1 where number = 3)
+    insert into context_merge (kept, absorbed, reason, merged_by) values (1, 3, {text}, 1)
+    """)
+  expect "it was saved" == refusal_of("""
+    insert into bag (context, recorded_in, material, description, recorded_by)
+    select n, n, 'pottery', {text}, 1 from generate_series(1, 2) n
+    """)
+  relate_all(director(), [(1, 2)])
+  expect "it was saved" == refusal_of("""
+    with renumbered as (update context set merged_into = null where number = 3)
+    update context_merge set undone_by = 1, undone_at = now(), undo_reason = {text}
+    """)
+}
+
+// The limits on text are for what a request sends, and the database has none.
+test "any text that another program stores is shown whole, and kept by a correction" (
+  piece: fields.Name,
+) {
+  set_time_limit(5m)
+
+  // Postgres can't store a NUL.
+  text = piece.replace("\0", " ").repeat(each(0, 1, 101, 4001))
+  with_server(() => {
+    import_with_text(text)
+    for path in every_list.map(list => copy list.0) + ["/contexts/1", "/bags/1"] {
+      reply = director().get(path)
+      expect reply.status() == 200
+      expect path.contains("relations") or reply.body.contains(json.quote(text))
+    }
+
+    for body in [`{}`, `{"context":3}`, `{"recorded_in":3}`, `{"material":"bone"}`] {
+      expect director().patch("/bags/1", body).text_at("description") == text
+    }
+
+    for path in ["/contexts/1", "/bags/1"] {
+      expect director().patch(path, `{"description":"Rib"}`).text_at("description") == "Rib"
+    }
+  })
+}
+
 // ## What the database keeps, whichever route writes to it
 
 test "the database itself refuses to delete anything but a relation" {
