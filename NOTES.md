@@ -39,7 +39,7 @@
 - A refused correction changes no field. A null for any of a bag's fields gets 400.
 - A trench's name is unique, by its exact spelling. A context stays in the trench that it was recorded in, even once it's merged with one in another.
 - Lists of contexts include those that were merged away.
-- A name has 1 to 100 characters and isn't blank. A description or a reason has up to 4,000.
+- In a request, a name has 1 to 100 characters and isn't blank, and a description or a reason has up to 4,000. Any that another program stored is shown whole, and a correction that leaves it out keeps it.
 - A relation that only follows from others is accepted. So are two numbers of one layer in one list of a sheet, which make two relations.
 - A sheet is checked for a bad list (400), then for a trench or a number that doesn't exist (404), and then for a loop (409). So a number that's in both of its lists gets 409, and not 400.
 - If an item of a sheet's list isn't a whole number, the 400's `field` names that item, as in `lies_below[1]`.

@@ -42,7 +42,7 @@ pub data Bag is Json, Row {
   context: Int,
   recorded_in: Int,  // The number on its label, which a merge leaves as it is.
   material: Material,
-  description: Description,
+  description: Text,
   recorded_by: Int,
   recorded_at: Moment,
 }
@@ -63,8 +63,9 @@ fn add_bag(member: Member, edit tx: Tx, label: Label) -> Created<Bag> {
 
 fn show_bag(member: Member, id: Int) -> Bag { error.found(db.find<Bag>(access.bags(member), id)) }
 
-// `recorded_in` is none unless the request gives it, since one that's given outranks a move.
-data Correction { context: Int, material: Material, description: Description, recorded_in: Int? }
+// The last two are none unless the request gives them. A stored description may be over the limit,
+// and a `recorded_in` that's given outranks a move.
+data Correction { context: Int, material: Material, description: Description?, recorded_in: Int? }
 Correction is Json { null_is_none = false }
 
 fn correct_bag(member: Member, edit tx: Tx, id: Int, patch: http.Patch<Correction>) -> Bag {
@@ -73,7 +74,7 @@ fn correct_bag(member: Member, edit tx: Tx, id: Int, patch: http.Patch<Correctio
   correction = patch.applied_to(Correction {
     context: bag.context,
     material: bag.material,
-    description: bag.description,
+    description: none,
     recorded_in: none,
   })
 
@@ -81,7 +82,7 @@ fn correct_bag(member: Member, edit tx: Tx, id: Int, patch: http.Patch<Correctio
   row.required(tx.execute_one<Bag>("""
     update {access.bags_to_write(member)}
     set context = {context}, recorded_in = {recorded_in}, material = {correction.material},
-      description = {correction.description}
+      description = coalesce({correction.description}, description)
     where id = {id} returning *
     """))
 }

@@ -1,4 +1,5 @@
-// The inputs that several routes share, and their limits.
+// The inputs that several routes share, and their limits. Those are only for what a request sends.
+// Another program may store any text, so read a row's as a plain Text.
 import error
 import format
 import url

@@ -1276,14 +1276,18 @@ fn import_with_text(text: Str) {
     """)
 }
 
+// Postgres can't index a trench's name that's very much longer.
+type TextLength = Int where 0 <= it <= 10_000
+
 // The limits on text are for what a request sends, and the database has none.
 test "any text that another program stores is shown whole, and kept by a correction" (
   piece: fields.Name,
+  least_length: TextLength,
 ) {
   set_time_limit(5m)
 
   // Postgres can't store a NUL.
-  text = piece.replace("\0", " ").repeat(each(0, 1, 101, 4001))
+  text = piece.replace("\0", " ").repeat(least_length.ceil_div(piece.char_count()))
   with_server(() => {
     import_with_text(text)
     for path in every_list.map(list => copy list.0) + ["/contexts/1", "/bags/1"] {
