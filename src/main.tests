@@ -289,6 +289,45 @@ test "the database itself refuses a loop" {
   })
 }
 
+// A relation that an import gives its own id.
+data Imported { id: Int, above: Int, below: Int }
+
+// When an import has its constraints checked.
+type Checks = at_commit | after_each | after_the_first
+
+// Inserts each relation by a statement of its own, all in one serializable transaction.
+fn refusal_of_import(relations: [Imported], checks: Checks) -> Text {
+  with db.Pool = db.new_pool(), db.Db = test_db.of_scene() {
+    db.serializable(tx => {
+      if checks != :at_commit { tx.execute("set constraints all immediate") }
+      for Imported { id, above, below } in relations {
+        tx.execute("""
+          insert into relation (id, above, below, recorded_above, recorded_below, recorded_by)
+          values ({id}, {above}, {below}, {above}, {below}, 1)
+          """)
+        if checks == :after_the_first { tx.execute("set constraints all deferred") }
+      }
+    }) catch e {
+      return e.operator_message()
+    }
+  }
+
+  "it was saved"
+}
+
+test "the database itself refuses an import's loop that has falling ids, and is checked as it goes" {
+  with_server(() => {
+    dig(director(), 7)
+    first = Imported { id: 106, above: 6, below: 5 }
+    refusal = refusal_of_import([first, Imported { id: 105, above: 5, below: 6 }], :after_each)
+    expect refusal.contains("no_loop") and relations_of(director(), 5).is_empty()
+
+    second = Imported { id: 105, above: 7, below: 6 }
+    expect refusal_of_import([first, second], :after_each) == "it was saved"
+    expect relations_of(director(), 6) == [(7, 6), (6, 5)]
+  })
+}
+
 // ## Finds beneath a context
 
 fn pottery_beneath(client: TestClient, context: Int) -> List<Int> {
