@@ -2317,3 +2317,39 @@ test "the database itself refuses every loop of four contexts, however its relat
     }
   })
 }
+
+type OneOfFour = Int where 1 <= it <= 4
+
+// The first number of each says where its id comes among the others.
+type Import = List<(OneOfFour, OneOfFour, OneOfFour)> where it.size <= 8
+
+// Each prefix of the list is an import of its own, on four new contexts, so any relation may be the
+// last to be checked.
+test "an import is refused just when it has a loop, whatever its ids and whenever it's checked" (
+  drawn: Import,
+) {
+  set_time_limit(5m)
+  with_server(() => {
+    dig(director(), 0)
+    var base = 0
+    for checks in Checks.all {
+      for count in 1..=drawn.size {
+        pairs = drawn[..count].map(((_, above, below)) => (Int(above), Int(below)))
+        relations = List.filled_by(count, at => Imported {
+          id: 100 * base + 8 * drawn[at].0 + at,
+          above: base + pairs[at].0,
+          below: base + pairs[at].1,
+        })
+
+        add_small_site(base, [])
+        base += 4
+        refusal = refusal_of_import(relations, checks)
+        if [1, 2, 3, 4].all(number => steps_down(pairs, number, number) is none) {
+          expect refusal == "it was saved"
+        } else {
+          expect refusal.contains("no_loop")
+        }
+      }
+    }
+  })
+}
