@@ -351,5 +351,36 @@ pub Migrations is db.Schema {
         """,
     ).ignorable(),
     db_rules.drop("new_relation_makes_no_loop").ignorable(),
+    // These take the place of the last rule. Each new relation has one of its own ends checked: its
+    // `sheet` if that's an end, and otherwise the lower one. So none relies on another's check.
+    //
+    // A rule is checked once for all the rows that agree in the columns that it reads. The first
+    // reads only `sheet`, so a whole sheet still takes one walk.
+    db.step("add_sheet_to_relation", "alter table relation add column sheet bigint").ignorable(),
+    db_rules.on_insert(
+      "sheet_makes_no_loop",
+      "relation",
+      """
+        new.sheet is null or not exists (
+          with recursive beneath (number) as (
+            select below from relation where above = new.sheet
+            union
+            select unnest(array(select below from relation where above = beneath.number)) from beneath)
+          select 1 from beneath where beneath.number = new.sheet)
+        """,
+    ).ignorable(),
+    db_rules.on_insert(
+      "relation_makes_no_loop",
+      "relation",
+      """
+        new.sheet in (new.above, new.below) or not exists (
+          with recursive beneath (number) as (
+            select below from relation where above = new.below
+            union
+            select unnest(array(select below from relation where above = beneath.number)) from beneath)
+          select 1 from beneath where beneath.number = new.below)
+        """,
+    ).ignorable(),
+    db_rules.drop("new_relations_make_no_loop").ignorable(),
   ]
 }

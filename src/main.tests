@@ -282,15 +282,15 @@ test "the database itself refuses a loop" {
   with_server(() => {
     dig(director(), 3)
     relate_all(director(), [(1, 2), (2, 3)])
-    expect refusal_of_relation(3, 1).contains("new_relations_make_no_loop")
+    expect refusal_of_relation(3, 1).contains("relation_makes_no_loop")
     moved = refusal_of("update relation set below = 1, recorded_below = 1 where above = 2")
     expect moved.contains("relation_keeps_its_ends")
     expect refusal_of_relation(1, 3) == "it was saved"
   })
 }
 
-// A relation that an import gives its own id.
-data Imported { id: Int, above: Int, below: Int }
+// A relation that an import gives its own id. It may say that it's from any context's sheet.
+data Imported { id: Int, above: Int, below: Int, sheet: Int? = none }
 
 // When an import has its constraints checked.
 type Checks = at_commit | after_each | after_the_first
@@ -300,10 +300,10 @@ fn refusal_of_import(relations: [Imported], checks: Checks) -> Text {
   with db.Pool = db.new_pool(), db.Db = test_db.of_scene() {
     db.serializable(tx => {
       if checks != :at_commit { tx.execute("set constraints all immediate") }
-      for Imported { id, above, below } in relations {
+      for Imported { id, above, below, sheet } in relations {
         tx.execute("""
-          insert into relation (id, above, below, recorded_above, recorded_below, recorded_by)
-          values ({id}, {above}, {below}, {above}, {below}, 1)
+          insert into relation (id, above, below, recorded_above, recorded_below, recorded_by, sheet)
+          values ({id}, {above}, {below}, {above}, {below}, 1, {sheet})
           """)
         if checks == :after_the_first { tx.execute("set constraints all deferred") }
       }
@@ -1081,7 +1081,7 @@ test "the database itself refuses a sheet's loop, whatever ids and times its rel
       values (1000, 2, 4, 2, 4, 1, now()), (1000 + {gap}, 4, 1, 4, 1, 1, now()),
         (1000 + 2 * {gap}, 4, 3, 4, 3, 1, now() - {age})
       """)
-    expect refusal.contains("new_relations_make_no_loop")
+    expect refusal.contains("relation_makes_no_loop")
   })
 }
 
@@ -1096,7 +1096,7 @@ test "the database itself refuses to put back a sheet's relation that would now 
       insert into relation (id, above, below, recorded_above, recorded_below, recorded_by, recorded_at)
       select 1, 1, 3, 1, 3, 1, recorded_at from relation where id = 2
       """)
-    expect refusal.contains("new_relations_make_no_loop")
+    expect refusal.contains("relation_makes_no_loop")
   })
 }
 
@@ -2302,7 +2302,6 @@ fn refusal_of_relations(base: Int, relations: [(Int, Int)]) -> Text {
     """)
 }
 
-// Relations that are saved together may share one walk, so this tries every way to share it.
 test "the database itself refuses every loop of four contexts, however its relations are saved" {
   set_time_limit(5m)
   (saved_before, is_reversed) = (each(0..3), each(false, true))
@@ -2313,15 +2312,17 @@ test "the database itself refuses every loop of four contexts, however its relat
       relations = if is_reversed { small_site(shape).reversed() } else { small_site(shape) }
       add_small_site(4 * at, relations[..saved_before])
       refusal = refusal_of_relations(4 * at, relations[saved_before..])
-      expect refusal.contains("new_relations_make_no_loop")
+      expect refusal.contains("relation_makes_no_loop")
     }
   })
 }
 
 type OneOfFour = Int where 1 <= it <= 4
 
-// The first number of each says where its id comes among the others.
-type Import = List<(OneOfFour, OneOfFour, OneOfFour)> where it.size <= 8
+// `rank` says where its id comes among the others.
+data DrawnRelation { rank: OneOfFour, above: OneOfFour, below: OneOfFour, sheet: OneOfFour? }
+
+type Import = List<DrawnRelation> where it.size <= 8
 
 // Each prefix of the list is an import of its own, on four new contexts, so any relation may be the
 // last to be checked.
@@ -2334,11 +2335,12 @@ test "an import is refused just when it has a loop, whatever its ids and wheneve
     var base = 0
     for checks in Checks.all {
       for count in 1..=drawn.size {
-        pairs = drawn[..count].map(((_, above, below)) => (Int(above), Int(below)))
+        pairs = drawn[..count].map(one => (Int(one.above), Int(one.below)))
         relations = List.filled_by(count, at => Imported {
-          id: 100 * base + 8 * drawn[at].0 + at,
+          id: 100 * base + 8 * drawn[at].rank + at,
           above: base + pairs[at].0,
           below: base + pairs[at].1,
+          sheet: drawn[at].sheet.map(number => base + number),
         })
 
         add_small_site(base, [])

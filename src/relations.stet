@@ -95,10 +95,10 @@ pub fn save_sheet(
   for at, relation in neighbors.relations_with(context) {
     tx.execute("""
       insert into {access.relations_to_write(member)}
-        (above, below, recorded_above, recorded_below, recorded_by)
+        (above, below, recorded_above, recorded_below, recorded_by, sheet)
       values (
         {relation.above}, {relation.below}, {recorded[at].above}, {recorded[at].below},
-        {access.account_id(member)})
+        {access.account_id(member)}, {context})
       """)
   }
 }
