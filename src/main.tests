@@ -472,6 +472,35 @@ test "the database itself refuses a bad merge, or a bag with no context" {
   })
 }
 
+// Merges two layers as an import might, in one statement whose constraints are checked at once.
+fn refusal_of_imported_merge(kept: Int, absorbed: Int) -> Text {
+  with db.Pool = db.new_pool(), db.Db = test_db.of_scene() {
+    db.serializable(tx => {
+      tx.execute("set constraints all immediate")
+      tx.execute("""
+        with history as (
+          insert into context_merge (kept, absorbed, reason, merged_by)
+          values ({kept}, {absorbed}, '', 1))
+        update context set merged_into = {kept} where current_number = {absorbed}
+        """)
+    }) catch e {
+      return e.operator_message()
+    }
+  }
+
+  "it was saved"
+}
+
+test "the database itself refuses an import's merge that makes a loop through an old number" {
+  with_server(() => {
+    dig(director(), 3)
+    relate_all(director(), [(1, 3)])
+    expect merge(director(), 2, 3).status() == 201
+    expect refusal_of_imported_merge(1, 2).contains("no_loop")
+    expect relations_of(director(), 1) == [(1, 2)]
+  })
+}
+
 // ## Merges that race with other work
 
 // Runs the calls side by side, each time in another order and with another fault. A call may be cut
