@@ -2384,3 +2384,30 @@ test "an import is refused just when it has a loop, whatever its ids and wheneve
     }
   })
 }
+
+test "an import's merge is refused just when it makes a loop, whichever numbers that goes through" (
+  rounds: Rounds,
+) {
+  set_time_limit(5m)
+  with_server(() => {
+    (team, start) = open_busy_site()
+    var register = start
+    by_old_number =
+      [(5, 6), (6, 2)].map(((above, below)) => { Step { by: :ann, action: :relate(above, below) } })
+
+    follow(team, edit register, by_old_number + rounds.flat_map(round => round.steps()))
+    layers = numbers_from(1, model.context_count).filter(each => register.known_as(each) == each)
+    for kept in layers {
+      for absorbed in layers.filter(other => other != kept) {
+        refusal = refusal_of_imported_merge(kept, absorbed)
+        if register.is_above(kept, absorbed) or register.is_above(absorbed, kept) {
+          expect refusal.contains("no_loop")
+        } else {
+          expect refusal == "it was saved"
+          made = history_of(director(), kept).last() else panic("it has just been merged")
+          expect undo(director(), made).status() == 200
+        }
+      }
+    }
+  })
+}

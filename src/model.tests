@@ -149,11 +149,11 @@ pub fn Model.new() -> Model {
   }
 }
 
-fn Model.known_as(self, number: Int) -> Int {
+pub fn Model.known_as(self, number: Int) -> Int {
   @contexts.first_where(context => context.number == number)?.merged_into else number
 }
 
-fn Model.is_above(self, top: Int, bottom: Int, steps: Int? = none) -> Bool {
+pub fn Model.is_above(self, top: Int, bottom: Int, steps: Int? = none) -> Bool {
   var level = Set.of([top])
   for _ in 0..(steps else @contexts.size) {
     level = Set.of(@relations.filter(each => level.has(each.above)).map(each => each.below))
