@@ -382,5 +382,32 @@ pub Migrations is db.Schema {
         """,
     ).ignorable(),
     db_rules.drop("new_relations_make_no_loop").ignorable(),
+    // A merge is checked at each end of a relation that it carries over. A rule about the context
+    // could be checked before they've all been carried. As above, a whole layer shares each walk.
+    db_rules.on_update(
+      "carried_upper_end_makes_no_loop",
+      "relation",
+      """
+        new.above = old.above or not exists (
+          with recursive beneath (number) as (
+            select below from relation where above = new.above
+            union
+            select unnest(array(select below from relation where above = beneath.number)) from beneath)
+          select 1 from beneath where beneath.number = new.above)
+        """,
+    ).ignorable(),
+    db_rules.on_update(
+      "carried_lower_end_makes_no_loop",
+      "relation",
+      """
+        new.below = old.below or not exists (
+          with recursive beneath (number) as (
+            select below from relation where above = new.below
+            union
+            select unnest(array(select below from relation where above = beneath.number)) from beneath)
+          select 1 from beneath where beneath.number = new.below)
+        """,
+    ).ignorable(),
+    db_rules.drop("merge_makes_no_loop").ignorable(),
   ]
 }

@@ -457,8 +457,8 @@ test "the database itself refuses a bad merge, or a bag with no context" {
   with_server(() => {
     dig(join("ann"), 6)
     relate_all(director(), [(1, 2), (2, 3)])
-    expect refusal_of_merge(1, 3, by: 1).contains("merge_makes_no_loop")
-    expect refusal_of_merge(1, 2, by: 1).contains("merge_makes_no_loop")
+    expect refusal_of_merge(1, 3, by: 1).contains("end_makes_no_loop")
+    expect refusal_of_merge(1, 2, by: 1).contains("end_makes_no_loop")
     expect refusal_of_merge(4, 5, by: 2).contains("merge_is_by_a_supervisor")
     unrecorded = refusal_of("update context set merged_into = 4 where number = 5")
     expect unrecorded.contains("context_follows_standing_merges")
