@@ -4,9 +4,11 @@ import json
 import os
 import secrets
 import subprocess
+import threading
 import time
 import urllib.error
 import urllib.request
+from concurrent.futures import ThreadPoolExecutor
 
 DIRECTOR = secrets.token_hex(16)
 
@@ -75,6 +77,26 @@ def serving(copy=0):
         finally:
             process.terminate()
             process.wait()
+
+
+@contextlib.contextmanager
+def meanwhile(diggers, pause):
+    """Each digger is a generator that yields after each save. They work until the block ends."""
+    stop = threading.Event()
+
+    def work(digger):
+        for _ in digger:
+            if stop.wait(pause):
+                return
+
+    with ThreadPoolExecutor(len(diggers) + 1) as pool:
+        working = [pool.submit(work, digger) for digger in diggers]
+        try:
+            yield
+        finally:
+            stop.set()
+    for digger in working:
+        digger.result()
 
 
 def sql(statements):

@@ -1,0 +1,80 @@
+#!/usr/bin/env python3
+"""Twelve people save at once near the top of a site 120,000 deep, while one digs at the bottom.
+
+This takes minutes, so the gate doesn't run it. After `stet build`, run it on an empty database:
+
+    PROGRAM=$PWD/tmp/main PORT=8080 DATA=$(mktemp -d) kit/bin/with-database slow/crowd.py
+"""
+import os
+import sys
+import time
+from concurrent.futures import ThreadPoolExecutor
+
+sys.dont_write_bytecode = True
+sys.path.insert(0, os.path.join(os.path.dirname(__file__), "..", "test", "support"))
+from register import meanwhile, serving, sql
+
+DEPTH = 120_000
+PEOPLE = 12
+
+
+def enter_sheet(**lists):
+    sheet = {"trench": 1, "description": "Silt", **lists}
+    return server.expect(201, "POST", "/contexts", sheet)["number"]
+
+
+def dig_down():
+    last = DEPTH
+    while True:
+        last = enter_sheet(lies_below=[last])
+        yield
+
+
+def at_once(save, count_saved):
+    """Has each person call `save` with a number near the top, and returns what those return."""
+    [(before,)] = sql(count_saved)
+    began = time.time()
+    with ThreadPoolExecutor(PEOPLE) as pool:
+        saved = list(pool.map(save, range(10, 10 + 5 * PEOPLE, 5)))
+    print(f"{time.time() - began:5.2f}s for {PEOPLE} of {save.__name__}")
+    assert sql(count_saved) == [(before + PEOPLE,)]
+    return saved
+
+
+def sheet(top):
+    return top, enter_sheet(lies_below=[top], lies_above=[top + 2])
+
+
+def relation(top):
+    server.expect(201, "POST", "/relations", {"above": rubble[top], "below": top + 3})
+
+
+def merge(top):
+    server.expect(201, "POST", "/merges", {"keep": top + 1, "absorb": rubble[top]})
+
+
+with serving() as server:
+    server.expect(201, "POST", "/trenches", {"name": "North"})
+
+    # Each context lies on the next two. They go in from the top down, as in test/large_site.py.
+    sql(f"""
+        insert into context (trench, description, recorded_by)
+        select 1, 'Silt', 1 from generate_series(1, {DEPTH})
+        """)
+    sql(f"""
+        do $$ begin
+          set synchronous_commit = off;
+          for n in 2..{DEPTH} loop
+            insert into relation (above, below, recorded_above, recorded_below, recorded_by)
+            select top, n, top, n, 1 from generate_series(greatest(n - 2, 1), n - 1) top;
+            commit;
+          end loop;
+        end $$
+        """)
+
+    for diggers in [[], [dig_down()]]:
+        with meanwhile(diggers, pause=1):
+            from_sheets = f"select count(*) from relation where recorded_above > {DEPTH} and below < 100"
+            rubble = dict(at_once(sheet, from_sheets))
+            at_once(relation, from_sheets)
+            at_once(merge, "select count(*) from context_merge")

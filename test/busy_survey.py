@@ -1,0 +1,92 @@
+#!/usr/bin/env python3
+"""Merges a layer of 2,000 test pits, and undoes that, while diggers go on saving."""
+import itertools
+import os
+import sys
+import time
+
+sys.dont_write_bytecode = True
+sys.path.insert(0, os.path.join(os.path.dirname(__file__), "support"))
+from register import meanwhile, serving, sql
+
+PITS = 2000
+BAGS_EACH = 40
+
+
+def new_context(server, **lists):
+    sheet = {"trench": 2, "description": "Silt", **lists}
+    return server.expect(201, "POST", "/contexts", sheet)["number"]
+
+
+def dig_elsewhere(server):
+    last = new_context(server)
+    while True:
+        last = new_context(server, lies_below=[last])
+        yield
+        new_context(server)
+        yield
+        server.expect(200, "PATCH", f"/contexts/{last}", {"description": "Clay"})
+        yield
+
+
+def relate_beneath_the_layer(server):
+    unrelated = new_context(server)
+    for pit in itertools.count(1):
+        body = {"above": PITS + pit, "below": unrelated}
+        relation = server.expect(201, "POST", "/relations", body)
+        if pit % 2 == 0:
+            server.expect(204, "DELETE", f"/relations/{relation['id']}")
+        yield
+
+
+def expect_topsoil_in(layer):
+    assert sql("select context, count(*) from bag group by 1") == [(layer, PITS * BAGS_EACH)]
+    assert sql(f"select count(*) from relation where above = {layer}") == [(PITS,)]
+
+
+def seconds_for(status, path, body):
+    began = time.time()
+    return server.timed(status, "POST", path, body), time.time() - began
+
+
+def merge_and_undo():
+    """Returns how long the slower of the two took."""
+    kept = new_context(server)
+    merge, merge_took = seconds_for(201, "/merges", {"keep": kept, "absorb": 1})
+    expect_topsoil_in(kept)
+    _, undo_took = seconds_for(200, f"/merges/{merge['id']}/undo", {})
+    expect_topsoil_in(1)
+    return max(merge_took, undo_took)
+
+
+def expect_no_hindrance(diggers, pause):
+    # Each takes under 3 s alone, and may take 10 s here. A slower machine gets that in proportion.
+    most_seconds = 10 * max(1, merge_and_undo() / 3)
+    with meanwhile(diggers, pause):
+        took = merge_and_undo()
+    assert took < most_seconds, (took, most_seconds)
+
+
+with serving() as server:
+    for name in ["Survey", "North"]:
+        server.expect(201, "POST", "/trenches", {"name": name})
+
+    # Each pit has topsoil, with bags, and one context below it. The topsoils are all one layer.
+    sql(f"""
+        insert into context (trench, description, recorded_by)
+        select 1, 'Silt', 1 from generate_series(1, {2 * PITS})
+        """)
+    sql(f"""
+        update context set merged_into = 1 where number between 2 and {PITS};
+        insert into context_merge (kept, absorbed, reason, merged_by)
+        select 1, n, '', 1 from generate_series(2, {PITS}) n
+        """)
+    sql(f"""
+        insert into bag (context, recorded_in, material, description, recorded_by)
+        select 1, n, 'pottery', '', 1 from generate_series(1, {PITS}) n, generate_series(1, {BAGS_EACH});
+        insert into relation (above, below, recorded_above, recorded_below, recorded_by)
+        select 1, {PITS} + n, n, {PITS} + n, 1 from generate_series(1, {PITS}) n
+        """)
+
+    expect_no_hindrance([dig_elsewhere(server)], pause=1)
+    expect_no_hindrance([relate_beneath_the_layer(server)], pause=1)
