@@ -2,6 +2,7 @@
 """Merges a layer of 2,000 test pits, and undoes that, while diggers go on saving."""
 import itertools
 import os
+import random
 import sys
 import time
 
@@ -39,9 +40,32 @@ def relate_beneath_the_layer(server):
         yield
 
 
+def save_anything(server, seed):
+    """Makes every kind of ordinary save, in the layer itself and beneath it."""
+    rng = random.Random(seed)
+    while True:
+        topsoil, lower = rng.randint(1, PITS), PITS + rng.randint(1, PITS)
+        plain = new_context(server)
+        yield
+        rubble = new_context(server, lies_below=[topsoil], lies_above=[lower, plain])
+        yield
+        relation = server.expect(201, "POST", "/relations", {"above": topsoil, "below": plain})
+        yield
+        server.expect(204, "DELETE", f"/relations/{relation['id']}")
+        yield
+        server.expect(200, "PATCH", f"/contexts/{topsoil}", {"description": "Loam"})
+        yield
+        bag = server.expect(201, "POST", "/bags", {"context": topsoil, "material": "bone"})
+        yield
+        for context in [rubble, topsoil]:
+            server.expect(200, "PATCH", f"/bags/{bag['id']}", {"context": context})
+            yield
+
+
 def expect_topsoil_in(layer):
-    assert sql("select context, count(*) from bag group by 1") == [(layer, PITS * BAGS_EACH)]
-    assert sql(f"select count(*) from relation where above = {layer}") == [(PITS,)]
+    pottery = sql("select context, count(*) from bag where material = 'pottery' group by 1")
+    assert pottery == [(layer, PITS * BAGS_EACH)]
+    assert sql(f"select count(*) from relation where above = {layer} and id <= {PITS}") == [(PITS,)]
 
 
 def seconds_for(status, path, body):
@@ -67,7 +91,7 @@ def expect_no_hindrance(diggers, pause):
     assert took < most_seconds, (took, most_seconds)
 
 
-with serving() as server:
+with serving(0) as server, serving(1) as second:
     for name in ["Survey", "North"]:
         server.expect(201, "POST", "/trenches", {"name": name})
 
@@ -90,3 +114,9 @@ with serving() as server:
 
     expect_no_hindrance([dig_elsewhere(server)], pause=1)
     expect_no_hindrance([relate_beneath_the_layer(server)], pause=1)
+
+    # These leave no gap for a merge to slip through, and half of them use another copy.
+    expect_no_hindrance([save_anything([server, second][n % 2], n) for n in range(12)], pause=0)
+
+# A save that's run again may succeed here, but would run out of time in a larger crowd.
+assert sql("select xact_rollback from pg_stat_database where datname = current_database()") == [(0,)]
