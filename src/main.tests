@@ -2227,6 +2227,83 @@ test "of two sheets that would make a loop between them, one is saved whole and 
   ])
 }
 
+// Each of these reads something that another of them changes, with no merge to come between them.
+const ordinary_saves: List<model.Action> = [
+  :relate(2, 3),
+  :relate(4, 1),
+  :enter_sheet([2], [3]),
+  :withdraw(1),
+  :move_bag(3, 5),
+  :relabel_bag(3, none, 6),
+  :set_material(3, :bone),
+]
+
+test "any two ordinary saves happen one at a time" {
+  set_time_limit(5m)
+  first = each(0..ordinary_saves.size)
+  actions = [ordinary_saves[first], ordinary_saves[each(first..ordinary_saves.size)]]
+  race_in_any_order(actions.map(action => Step { by: :director, action }))
+}
+
+// Takes a step while another program has written `statement` and had it checked, but not committed.
+fn exchange_during(statement: sql.Statement, team: [TestClient], step: Step) -> Exchange {
+  (_, taken) = tasks.all(
+    () => {
+      with db.Pool = db.new_pool(), db.Db = test_db.of_scene() {
+        db.transaction_no_retry(tx => {
+          tx.execute(statement)
+          tx.execute("set constraints all immediate")
+          _ = tasks.sleep(2s)
+        })
+      }
+    },
+    () => {
+      _ = tasks.sleep(1s)
+      exchange(team, step)
+    },
+  )
+
+  taken
+}
+
+test "a save that would make a loop with another program's relation is refused with the chain" {
+  with_server(() => {
+    (team, _) = open_busy_site()
+    rivals: List<(model.Action, List<Int>)> = [
+      (:relate(4, 1), [4, 1, 2, 3, 4]),
+      (:enter_sheet([4], [1]), [1, 2, 3, 4]),
+      (:merge(1, 4), [1, 2, 3, 4]),
+    ]
+
+    (action, chain) = rivals[each(0..rivals.size)]
+    relating: sql.Statement = """
+      insert into relation (above, below, recorded_above, recorded_below, recorded_by)
+      values (2, 3, 2, 3, 1)
+      """
+    expect exchange_during(relating, team, Step { by: :sue, action }).outcome == :looped(chain)
+  })
+}
+
+test "a save that meets another program's merge is made in the layer that's kept" {
+  with_server(() => {
+    (team, start) = open_busy_site()
+    var register = start
+    made = model.Merge { id: 2, kept: 1, absorbed: 3, reason: "sue", merged_by: Person.sue.id }
+    step = Step { by: :sue, action: :merge(1, 3) }
+    expect register.accepts(Exchange { step, outcome: :merges([made]) })
+
+    merging: sql.Statement = """
+      with renumbered as (update context set merged_into = 1 where current_number = 3)
+      insert into context_merge (kept, absorbed, reason, merged_by) values (1, 3, 'sue', 4)
+      """
+    action: model.Action =
+      each(:add_bag(6, :bone), :move_bag(5, 3), :relate(5, 3), :enter_sheet([3], []), :merge(5, 3))
+    taken = exchange_during(merging, team, Step { by: :sue, action })
+    expect register.accepts(taken)
+    follow(team, edit register, model.every_read())
+  })
+}
+
 // ## Every small site
 // No proof covers the SQL that walks down from a context, so this tries it on every shape of site.
 
