@@ -11,6 +11,7 @@ import ./access { Bags, Member }
 import ./contexts
 import ./fields { Description, ListQuery }
 import ./relations
+import ./turns
 
 pub fn add_routes(edit router: http.Router<Text>) {
   router.change("POST /bags", add_bag)
@@ -50,6 +51,7 @@ pub data Bag is Json, Row {
 data Label is Json { context: Int, material: Material, description: Description = "" }
 
 fn add_bag(member: Member, edit tx: Tx, label: Label) -> Created<Bag> {
+  turns.hold_layers(edit tx)
   context = contexts.current_number(member, edit tx, label.context)
   Created(row.required(tx.execute_one<Bag>("""
     insert into {access.bags_to_write(member)}
@@ -69,7 +71,8 @@ data Correction { context: Int, material: Material, description: Description?, r
 Correction is Json { null_is_none = false }
 
 fn correct_bag(member: Member, edit tx: Tx, id: Int, patch: http.Patch<Correction>) -> Bag {
-  bag = error.found(tx.find<Bag>(access.bags(member), id))
+  turns.hold_layers(edit tx)
+  bag = error.found(tx.find_for_update<Bag>(access.bags_to_write(member), id))
   access.check_may_correct(member, bag.recorded_by)
   correction = patch.applied_to(Correction {
     context: bag.context,

@@ -14,6 +14,7 @@ import ./loops
 import ./matrix { Neighbors, leads_between }
 import ./relations
 import ./trenches
+import ./turns
 
 pub fn add_routes(edit router: http.Router<Text>) {
   router.query("GET /contexts", list_contexts)
@@ -87,13 +88,18 @@ fn add_context(member: Member, edit tx: Tx, sheet: Sheet) -> Created<Context> {
   }
 
   trenches.must_exist(member, edit tx, sheet.trench)
+  if not sheet.lies_below.is_empty() or not sheet.lies_above.is_empty() {
+    turns.hold_matrix(edit tx)
+  }
+
   neighbors = Neighbors {
     uppers: current_numbers(member, edit tx, sheet.lies_below),
     lowers: current_numbers(member, edit tx, sheet.lies_above),
   }
 
   // A loop would have to go through a neighbor on each side.
-  if not neighbors.uppers.is_empty() and not neighbors.lowers.is_empty() {
+  could_loop = not neighbors.uppers.is_empty() and not neighbors.lowers.is_empty()
+  if could_loop {
     lower = relations.down_from(member, edit tx, neighbors.lowers)
     if matrix.loop_from_inserting(lower, neighbors) is some(chain) {
       fail loops.refusal("that would put the new context above itself", chain)
@@ -108,6 +114,7 @@ fn add_context(member: Member, edit tx: Tx, sheet: Sheet) -> Created<Context> {
 
   recorded_as = Neighbors { uppers: sheet.lies_below, lowers: sheet.lies_above }
   relations.save_sheet(member, edit tx, context.number.value, neighbors, recorded_as)
+  if could_loop { turns.retry_if_overtaken(edit tx) }
   Created(context)
 }
 

@@ -409,5 +409,28 @@ pub Migrations is db.Schema {
         """,
     ).ignorable(),
     db_rules.drop("merge_makes_no_loop").ignorable(),
+    // turns.stet explains these two. 23R01 is the error for a broken rule.
+    db.step(
+      "renumbering_takes_both_locks",
+      """
+        create function take_both_locks() returns trigger language plpgsql as $$ begin
+          perform pg_advisory_xact_lock(hashtext('matrix'));
+          perform pg_advisory_xact_lock(hashtext('layers'));
+          return null;
+        end $$;
+        create trigger renumbering_takes_both_locks before update of merged_into on context
+          for each statement execute function take_both_locks()
+        """,
+    ).ignorable(),
+    db.step(
+      "create_retry_if_a_rule_is_broken",
+      """
+        create function retry_if_a_rule_is_broken() returns void language plpgsql as $$ begin
+          set constraints all immediate;
+        exception when sqlstate '23R01' then
+          raise serialization_failure using message = sqlerrm;
+        end $$
+        """,
+    ).ignorable(),
   ]
 }

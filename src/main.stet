@@ -1,8 +1,8 @@
 // The register of an archaeological dig, as an HTTP API on Postgres. Any number of copies can share
 // the database. NOTES.md lists the rules that must always hold.
 //
-// database.stet has the tables, access.stet says who may do what, and matrix.stet finds loops. Each
-// kind of record has a module for its routes.
+// database.stet has the tables, access.stet says who may do what, turns.stet keeps saves apart, and
+// matrix.stet finds loops. Each kind of record has a module for its routes.
 
 import cores
 import keys
@@ -102,14 +102,10 @@ fn main() {
   // Check the settings first, since a migration can't be undone.
   http_config.validate(host)
 
-  // Transactions behave as if they ran one at a time, across all copies of the server. So what a
-  // handler has checked is still true when it commits.
-  var opened = db.open_from_settings(db.all_serializable())
+  // Saves take the locks in turns.stet. A serializable one couldn't see what was saved while it
+  // waited for those, so it would have to start again, and a long one might never finish.
+  var opened = db.open_from_settings(db.all_read_committed())
   opened.migrate<database.Migrations>()
-
-  // A long sheet conflicts with most other saves near it, so in a rush one of them can lose the
-  // usual 16 tries within a second. The request's time limit still applies.
-  opened.max_attempts = 100
 
   // Up to four cores serve requests. They share what's created above, and the database's
   // connections. Each has its own copy of anything that's created inside this call.

@@ -13,6 +13,7 @@ import ./fields { Description, ListQuery, NoFilter }
 import ./loops
 import ./matrix { leads_down }
 import ./relations
+import ./turns
 
 pub fn add_routes(edit router: http.Router<Text>) {
   router.change("POST /merges", merge)
@@ -66,6 +67,7 @@ fn merge(supervisor: Supervisor, edit tx: Tx, new: NewMerge) -> Created<Merge> {
   }
 
   member = supervisor.caller
+  turns.hold_matrix(edit tx)
   kept = contexts.current_number(member, edit tx, new.keep)
   absorbed = contexts.current_number(member, edit tx, new.absorb)
   if kept == absorbed {
@@ -80,7 +82,9 @@ fn merge(supervisor: Supervisor, edit tx: Tx, new: NewMerge) -> Created<Merge> {
     )
   }
 
-  Created(save(supervisor, edit tx, kept, absorbed, new.reason))
+  saved = save(supervisor, edit tx, kept, absorbed, new.reason)
+  turns.retry_if_overtaken(edit tx)
+  Created(saved)
 }
 
 fn save(supervisor: Supervisor, edit tx: Tx, kept: Int, absorbed: Int, reason: Str) -> Merge {
@@ -88,7 +92,6 @@ fn save(supervisor: Supervisor, edit tx: Tx, kept: Int, absorbed: Int, reason: S
 
   // This also renumbers any that were merged into `absorbed` before. The foreign keys then carry
   // over the bags and the relations.
-  take_turn(edit tx)
   carry_by_label(edit tx)
   tx.must_change("""
     update {access.contexts_to_write(member)} set merged_into = {kept}
@@ -100,19 +103,6 @@ fn save(supervisor: Supervisor, edit tx: Tx, kept: Int, absorbed: Int, reason: S
     values ({kept}, {absorbed}, {reason}, {access.account_id(member)})
     returning *
     """))
-}
-
-// Merges and undos lock the same rows in different orders, so two at once could deadlock. That
-// stalls other saves for a second, and some then run out of tries.
-fn take_turn(edit tx: Tx) {
-  tx.execute("select pg_advisory_xact_lock(hashtext('renumber'))")
-}
-
-// Waits for any merge or undo that's being saved, and keeps the next waiting until this transaction
-// ends. A sheet's foreign keys lock its neighbors one by one, so it could deadlock with either.
-// Sheets don't wait for each other.
-pub fn hold_off(edit tx: Tx) {
-  tx.execute("select pg_advisory_xact_lock_shared(hashtext('renumber'))")
 }
 
 // Has the foreign keys find each renumbered context's rows by the number that they were recorded
@@ -142,6 +132,7 @@ fn undo(
 
   // Its one field is optional, so the whole body is.
   reason = if body.read().bytes.is_empty() { "" } else { fields.read().reason }
+  turns.hold_matrix(edit tx)
   standing = find(supervisor.caller, edit tx, id)
   if standing.undone_at is not none {
     fail error.conflict("merge {id} has already been undone", code: "already_undone")
@@ -159,7 +150,6 @@ fn save_undo(supervisor: Supervisor, edit tx: Tx, undone: Merge, reason: Str) ->
 
   // The absorbed context is its own layer again, with all that's still merged into it. The foreign
   // keys then carry back the bags and the relations.
-  take_turn(edit tx)
   carry_by_label(edit tx)
   tx.must_change("""
     update {access.contexts_to_write(member)} set merged_into = nullif({undone.absorbed}, number)

@@ -11,7 +11,7 @@ import ./contexts
 import ./fields { ListQuery, NoFilter }
 import ./loops
 import ./matrix { Neighbors, Relation, leads_down }
-import ./merges
+import ./turns
 
 pub fn add_routes(edit router: http.Router<Text>) {
   router.change("POST /relations", add_relation)
@@ -32,8 +32,6 @@ pub data Record is Json, Row {
 
 data NewRelation is Json, Row { above: Int, below: Int }
 
-// The transaction is serializable, so if another one changes the relations that this one has
-// checked, one of the two is run again and sees the other's work.
 fn add_relation(member: Member, edit tx: Tx, new: NewRelation) -> Created<Record> {
   // It relates the layers that were asked for, the right way up.
   claim before save(_, _, relation, _) {
@@ -53,6 +51,7 @@ fn add_relation(member: Member, edit tx: Tx, new: NewRelation) -> Created<Record
     }
   }
 
+  turns.hold_matrix(edit tx)
   relation = Relation {
     above: contexts.current_number(member, edit tx, new.above),
     below: contexts.current_number(member, edit tx, new.below),
@@ -67,7 +66,9 @@ fn add_relation(member: Member, edit tx: Tx, new: NewRelation) -> Created<Record
     fail loops.refusal("that would put context {relation.above} above itself", chain)
   }
 
-  Created(save(member, edit tx, relation, recorded_as: new))
+  record = save(member, edit tx, relation, recorded_as: new)
+  turns.retry_if_overtaken(edit tx)
+  Created(record)
 }
 
 fn save(member: Member, edit tx: Tx, relation: Relation, recorded_as: NewRelation) -> Record {
@@ -91,7 +92,6 @@ pub fn save_sheet(
   recorded_as: Neighbors,
 ) {
   recorded = recorded_as.relations_with(context)
-  if recorded.size > 1 { merges.hold_off(edit tx) }
   for at, relation in neighbors.relations_with(context) {
     tx.execute("""
       insert into {access.relations_to_write(member)}
@@ -153,8 +153,8 @@ pub fn beneath(member: Member, tops: [Int]) -> sql.Rows<Beneath> {
 // The relations on every chain that begins at one of `tops`. Their order decides between equally
 // short chains, so it mustn't be that of the stored rows, which a merge and its undo change.
 pub fn down_from(member: Member, edit tx: Tx, tops: [Int]) -> List<Relation> {
-  // Until it has measured the table, Postgres may spend 100 ms compiling a walk that takes 2. A
-  // save that's so slow loses to every quicker one, and can run out of tries.
+  // Until it has measured the table, Postgres may spend 100 ms compiling a walk that takes 2, while
+  // other saves wait for the matrix.
   tx.execute("set local jit = off")
   tx.all<Relation>("""
     select above, below from {access.relations(member)}
