@@ -51,6 +51,9 @@ pub data Bag is Json, Row {
 data Label is Json { context: Int, material: Material, description: Description = "" }
 
 fn add_bag(member: Member, edit tx: Tx, label: Label) -> Created<Bag> {
+  // No merge or undo comes between looking up a layer and saving the bag.
+  claim before contexts.current_number(_, _, _) { turns.hold_layers called }
+
   turns.hold_layers(edit tx)
   context = contexts.current_number(member, edit tx, label.context)
   Created(row.required(tx.execute_one<Bag>("""
@@ -71,6 +74,9 @@ data Correction { context: Int, material: Material, description: Description?, r
 Correction is Json { null_is_none = false }
 
 fn correct_bag(member: Member, edit tx: Tx, id: Int, patch: http.Patch<Correction>) -> Bag {
+  // No merge or undo comes between looking up a layer and saving the bag.
+  claim before contexts.current_number(_, _, _) { turns.hold_layers called }
+
   turns.hold_layers(edit tx)
   bag = error.found(tx.find_for_update<Bag>(access.bags_to_write(member), id))
   access.check_may_correct(member, bag.recorded_by)

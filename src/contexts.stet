@@ -64,6 +64,9 @@ data Sheet is Json {
 }
 
 fn add_context(member: Member, edit tx: Tx, sheet: Sheet) -> Created<Context> {
+  // It takes its turn before it looks up a neighbor.
+  claim before current_number(_, _, _) { turns.hold_matrix called }
+
   // It's related to the layers that were asked for, each on the right side, and by the numbers that
   // were given.
   claim if succeeds { relations.save_sheet returned _ }

@@ -22,6 +22,7 @@ import ./merges
 import ./relations
 import ./to_check
 import ./trenches
+import ./turns
 
 // A relation is only saved if it makes no loop among the relations that the same transaction has
 // read from its lower end down, and so none in the whole site.
@@ -51,6 +52,12 @@ claim before relations.save_sheet(_, _, _, neighbors, _) inside db.change {
       tops == neighbors.lowers and is_safe_to_insert(lower, neighbors)
     }
 }
+
+// Those relations are read with the matrix held, so no other save adds to them before the commit.
+claim before relations.down_from(_, _, _) inside db.change { turns.hold_matrix called }
+
+// A merge takes the matrix and then the layers, so the other order could deadlock with it.
+claim before turns.hold_matrix(_) inside db.change { turns.hold_layers never called }
 
 // Nothing else writes to these tables, so a new route can't go round those checks unnoticed.
 claim never uses access.relations_to_write except [

@@ -43,6 +43,9 @@ fn merge(supervisor: Supervisor, edit tx: Tx, new: NewMerge) -> Created<Merge> {
   claim never uses access.bags_to_write
   claim never uses access.relations_to_write
 
+  // It takes its turn before it looks anything up.
+  claim before contexts.current_number(_, _, _) { turns.hold_matrix called }
+
   // It merges the layers that were asked for, the right way round.
   claim before save(_, _, kept, absorbed, _) {
     contexts.current_number(number: new.keep) returned kept
@@ -124,6 +127,9 @@ fn undo(
   // Only the foreign keys carry bags and relations back, and they can't lose one.
   claim never uses access.bags_to_write
   claim never uses access.relations_to_write
+
+  // It takes its turn before it looks anything up.
+  claim before find(_, _, _) { turns.hold_matrix called }
 
   // It undoes the merge that was asked for, and only if that still stands.
   claim before save_undo(_, _, undone, _) {

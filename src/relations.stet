@@ -33,6 +33,10 @@ pub data Record is Json, Row {
 data NewRelation is Json, Row { above: Int, below: Int }
 
 fn add_relation(member: Member, edit tx: Tx, new: NewRelation) -> Created<Record> {
+  // It takes its turn before it looks anything up.
+  claim before contexts.current_number(_, _, _) { turns.hold_matrix called }
+  claim before is_recorded(_, _, _, _) { turns.hold_matrix called }
+
   // It relates the layers that were asked for, the right way up.
   claim before save(_, _, relation, _) {
     contexts.current_number(number: new.above) returned relation.above
