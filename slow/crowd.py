@@ -1,5 +1,5 @@
 #!/usr/bin/env python3
-"""Twelve people save at once near the top of a site 120,000 deep, while one digs at the bottom.
+"""Many people save at once near the top of a site 120,000 deep, while one digs at the bottom.
 
 This takes minutes, so the gate doesn't run it. After `stet build`, run it on an empty database:
 
@@ -15,7 +15,6 @@ sys.path.insert(0, os.path.join(os.path.dirname(__file__), "..", "test", "suppor
 from register import meanwhile, serving, sql
 
 DEPTH = 120_000
-PEOPLE = 12
 
 
 def enter_sheet(**lists):
@@ -30,14 +29,14 @@ def dig_down():
         yield
 
 
-def at_once(save, count_saved):
+def at_once(people, save, count_saved):
     """Has each person call `save` with a number near the top, and returns what those return."""
     [(before,)] = sql(count_saved)
     began = time.time()
-    with ThreadPoolExecutor(PEOPLE) as pool:
-        saved = list(pool.map(save, range(10, 10 + 5 * PEOPLE, 5)))
-    print(f"{time.time() - began:5.2f}s for {PEOPLE} of {save.__name__}")
-    assert sql(count_saved) == [(before + PEOPLE,)]
+    with ThreadPoolExecutor(people) as pool:
+        saved = list(pool.map(save, range(10, 10 + 5 * people, 5)))
+    print(f"{time.time() - began:5.2f}s for {people} of {save.__name__}")
+    assert sql(count_saved) == [(before + people,)]
     return saved
 
 
@@ -72,9 +71,13 @@ with serving() as server:
         end $$
         """)
 
+    from_sheets = f"select count(*) from relation where recorded_above > {DEPTH} and below < 1000"
     for diggers in [[], [dig_down()]]:
         with meanwhile(diggers, pause=1):
-            from_sheets = f"select count(*) from relation where recorded_above > {DEPTH} and below < 100"
-            rubble = dict(at_once(sheet, from_sheets))
-            at_once(relation, from_sheets)
-            at_once(merge, "select count(*) from context_merge")
+            rubble = dict(at_once(12, sheet, from_sheets))
+            at_once(12, relation, from_sheets)
+            at_once(12, merge, "select count(*) from context_merge")
+
+    # The last of these waits for longer than a request's usual 30 s, and so does the digger.
+    with meanwhile([dig_down()], pause=1):
+        at_once(48, sheet, from_sheets)

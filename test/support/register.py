@@ -26,7 +26,7 @@ class Server:
             headers={"authorization": f"Bearer {token}", "content-type": "application/json"},
         )
         try:
-            reply = urllib.request.urlopen(request, timeout=60)
+            reply = urllib.request.urlopen(request, timeout=150)
         except urllib.error.HTTPError as refusal:
             reply = refusal
         with reply:
