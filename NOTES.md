@@ -21,7 +21,7 @@
 15. A context sheet is saved whole or not at all. One that's refused leaves no context and no relation, and nobody ever sees part of one.
 16. Once it's saved, a relation from a sheet is like any other: in lists, in searches, in merges and undos, and in who may withdraw it.
 17. A relation that someone is told is saved or already recorded stays between the two numbers that they gave, through any merges and undos, until it's withdrawn.
-18. A good save isn't refused because others are doing ordinary work, though it may wait for them.
+18. A good save isn't refused because others are doing ordinary work, though it may wait for them, for up to a request's limit of two minutes.
 
 ## Other rules
 - Two contexts can't be merged while one is recorded directly above the other, since that would put the layer above itself. The relation has to be withdrawn first.
@@ -31,7 +31,7 @@
 - A layer's history has each merge whose `kept` or `absorbed` is one of its numbers, so an undone merge shows on both sides.
 - A merge's lists to check have what was recorded later than `merged_at` and no later than any `undone_at`, and is now in the layer of its `kept` or its `absorbed`.
 - A record's, a merge's or an undo's time is when its save began. So a record that's saved during a long undo, or while one waits its turn, isn't on that merge's lists to check.
-- New relations, sheets with neighbors, merges and undos are saved one at a time, in the order that they come, so a small one may wait for a large one. A bag or a correction may wait for a merge or an undo.
+- New relations, sheets with neighbors, merges and undos are saved one at a time, in the order that they come, so a small one may wait for a large one. A bag or a correction may wait for a merge or an undo. If so many are waiting that they hold a copy's connections (14, unless SQL_POOL is set), its other saves and its lists wait too.
 - A context's own pottery isn't beneath it. Only the bags of lower contexts are listed.
 - A record is corrected by whoever made it, or by a supervisor.
 - Only the director hands out tokens.

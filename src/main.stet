@@ -94,6 +94,10 @@ fn add_routes(edit router: http.Router<Text>) {
   router.health("/healthz", () => true)
 }
 
+// On a very large site a save's turn takes over a second, so a crowd needs more than the usual 30
+// s. While it queues it holds the database's connections, so any other request may wait as long.
+const time_limit = 2m
+
 // HOSTS lists the names that the server answers to, and DATABASE_URL names the database.
 fn main() {
   system.private_file_modes()  // so that this machine's other users can't read what it saves
@@ -104,7 +108,7 @@ fn main() {
     fail config.invalid("ADMIN_TOKEN", "it's under 16 bytes, so it could be guessed")
   }
 
-  http_config = http.Config { max_body: 65_536, staff_role: Int(Role.director) }
+  http_config = http.Config { max_body: 65_536, staff_role: Int(Role.director), time_limit }
 
   // Check the settings first, since a migration can't be undone.
   http_config.validate(host)
@@ -113,6 +117,7 @@ fn main() {
   // waited for those, so it would have to start again, and a long one might never finish.
   var opened = db.open_from_settings(db.all_read_committed())
   opened.migrate<database.Migrations>()
+  opened.acquire_timeout = time_limit
 
   // Up to four cores serve requests. They share what's created above, and the database's
   // connections. Each has its own copy of anything that's created inside this call.
