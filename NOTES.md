@@ -1,7 +1,7 @@
 # Notes
 
 ## Open questions
-- What should a context sheet that would make a loop get? Its ticket doesn't say, and rule 1 forbids saving it. It gets 409 `loop`, as a relation does. The refused context has no number, so the chain leaves it out, and runs from a layer in `lies_above` down to one in `lies_below`. If one layer is in both lists, the chain is that layer alone.
+None.
 
 ## Rules that must always hold
 1. No context is ever above itself, through any chain of relations, even when two people save at once, and whichever program writes.

@@ -46,6 +46,8 @@ All of it was against the built program and a real Postgres 15, on four cores.
 No request made a loop, left part of a sheet, lost a bag or a relation, or let a digger merge.
 
 ### Bugs, worst first
+Both have since been fixed.
+
 1. **A large layer can't be merged, or its merge undone, while sheets are being entered in another trench.** Record 2,000 test pits, each a topsoil with 40 bags and one context below it, and merge the topsoils into context 1. In a second trench, with no relation to the first, have one digger enter a sheet every 2 s, each with the last as its `lies_below`. Now merge 1 into a new context. It makes no loop and shares no context with those sheets, so it should get 201 within seconds: alone it takes 2.6 s. It got 503 after 30 s, and so did the undo of such a merge, which takes 2.4 s alone. Nothing was changed, and both worked once the digger stopped.
    - That happened in all eight tries, with a sheet every 1 or 2 s, in the other trench or beneath the layer. One `POST /relations` a second beneath the layer did it to the merge too, and one withdrawal a second did it to the undo.
    - With README.md's 4,000 contexts and 80,000 bags, a sheet every 3 s was enough. With one every 4 s, they took 11 s and 17 s instead of 4 s. A layer of 1,000 pits got through in under 8 s.
@@ -58,7 +60,7 @@ No request made a loop, left part of a sheet, lost a bag or a relation, or let a
        commit;
 
 ### For the owner to decide
-Each of these follows the rules as they're written, and each was seen.
+Each of these follows the rules as they're written, and each was seen. The owner has since had the first fixed, and decided that the rest stay as they are.
 - **A relation that's refused as `already_recorded` is missing after an undo.** Record 1 above 2, and merge 3 into 2. A digger's "1 above 3" gets 409, so they take it as recorded. After the undo, 3's pottery isn't beneath 1, and the list to check is empty. A sheet keeps both numbers for just this reason.
 - **A merge that's asked for by an old number can outlast an undo with the wrong context.** Merge 3 into 2, send `{"keep": 1, "absorb": 3}`, and undo the first merge. Now 2 is part of 1 and 3 isn't, though the supervisor said that 3 was. The history doesn't show that 3 was asked for, and no list has merges to check.
 - **A bag that's recorded while an undo is under way drops off the list to check.** It was listed until the undo finished, and not afterwards. NOTES.md says this of a long undo, but it also happened with the smallest, which had to wait 2 s for someone else's large merge.
@@ -77,13 +79,15 @@ All of it was against the built program and a real Postgres 15, on four cores. T
 No request made a loop, left part of a sheet, lost a bag or a relation, or gave a wrong search.
 
 ### Bugs, worst first
+Both have since been fixed.
+
 1. **Recording or correcting any context also blocks a large merge or undo.** This widens the second review's first bug, whose cases all wrote relations. Take its layer of 2,000 pits and 80,000 bags. In another trench, send `POST /contexts` every 2 s, with only `trench` and `description`. Merge the layer into a new context, or undo that. Those contexts have no relations and no bags, so it should succeed within seconds: alone it takes 2.6 s. It got 503 after 30 s in all six tries, with a context every 1 or 2 s, and worked once they stopped.
    - Correcting one unrelated context's description did the same, in three tries of four. Recording and correcting bags didn't, even in the layer itself.
 2. **On a very large site, a dozen good saves at once can all fail.** Record 120,000 contexts, each directly above the next two. Have 12 people each send one sheet at once, with `lies_below` [10] and `lies_above` [12], then [15] and [17], and so on. None makes a loop, and one alone takes 1.5 s, so all should get 201. One got 500, "this needs more CPU time than a request's limit of 250 ms: it may have been done". When a digger also entered a sheet at the bottom each second, none was saved: four got that 500, and eight got 503 after 30 s.
    - Both happened on a second site too, and with 12 relations or 12 merges in place of the sheets. It takes that size and that crowd: eight at once were all saved, and so were 30 on a site of 45,000.
 
 ### For the owner to decide
-Each of these follows the rules as they're written, and each was seen. In the first three, the merge's lists to check were empty.
+Each of these follows the rules as they're written, and each was seen. In the first three, the merge's lists to check were empty. The owner has since had the last fixed, and decided that the rest stay as they are.
 - **An edit form that's open across an undo moves the bag, and erases its label.** Record a bag in 3, and merge 3 into 2, so that the form shows `context` 2. Undo that, and send the form with a new description and that `context`. It gets 200, the bag is now in 2, and its `recorded_in` is 2. A form that also sends `recorded_in` is safe, and gets 409.
 - **Withdrawing what looks like a duplicate loses a relation after an undo.** Record 1 above 2 and 1 above 3, and merge 3 into 2. Both now read 1 above 2. Withdraw the second, and undo the merge. Now 3 has no relations, and its pottery isn't beneath 1. It was decided before there were undos that a withdrawal leaves no trace.
 - **A correction between two merged numbers is accepted and forgotten.** Record a bag in 2, merge 3 into 2, and correct the bag's `context` to 3. It gets 200, and after an undo the bag is in 2. README.md says to give `recorded_in`, but the reply doesn't.
