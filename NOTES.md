@@ -1,7 +1,7 @@
 # Notes
 
 ## Open questions
-None.
+- Should the database refuse a time that isn't a real one? Another program can give a bag a `recorded_at` of `infinity`, and each page that has that bag then gets 500. No route can do that, and no ticket gives a limit on times, so it's left as it is.
 
 ## Rules that must always hold
 1. No context is ever above itself, through any chain of relations, even when two people save at once, and whichever program writes.

@@ -94,8 +94,8 @@ fn add_routes(edit router: http.Router<Text>) {
   router.health("/healthz", () => true)
 }
 
-// On a very large site a save's turn takes over a second, so a crowd needs more than the usual 30
-// s. While it queues it holds the database's connections, so any other request may wait as long.
+// On a very large site each save's turn takes over a second, so a crowd needs more than the usual
+// 30 s. Its queue holds the database's connections, so any other request may wait as long.
 const time_limit = 2m
 
 // HOSTS lists the names that the server answers to, and DATABASE_URL names the database.
