@@ -1,78 +1,22 @@
 // These tests run the real server beside an empty database, on a simulated network and clock.
-import codec
 import json
-import keys { FakeKeys }
 import sql
 import tasks
-import server/access_test { Customer }
 import server/db { Schema }
-import server/request_search
-import server/scenarios { Reply, TestClient, anonymous, as_user, checkpoint }
+import server/scenarios { Reply, TestClient, anonymous }
 import server/test_db
-import server/two_worlds
-import ./model { Exchange, Model, Person, Step }
 import ./fields
-
-with scenarios
-
-const admin_token: Str = "the director's token for tests"
-
-// The test database accepts any client, so its password is empty.
-with Keys, KeyChecks =
-  FakeKeys.with_keys([("DATABASE_URL", "".bytes), ("ADMIN_TOKEN", admin_token.bytes)])
-
-fn with_server(scene: fn()) { test_db.run(main, database.Migrations.steps, scene) }
-
-// ## The team
-
-fn with_token(name: Str, token: Str) -> TestClient {
-  as_user(name).with_header("authorization", "Bearer {token}")
+import ./model { Exchange, Model, Person, Step }
+import ./tests/calls {
+  add_bag, add_context, add_sheet, add_trench, bags_in, column, dig, director, history_of,
+  ids_to_check, join, keyed, loop_in, merge, merged_into, numbers_from, paged_ids, place_of,
+  post_sheet, pottery_beneath, record_a_bag_and_merge_twice, refused_field, relate, relate_all,
+  relations_of, stored_rows, undo, with_token,
 }
 
-fn director() -> TestClient { with_token("director", admin_token) }
-
-fn join(name: Str, role: Role = :digger) -> TestClient {
-  body = json.object().text("name", name).text("role", role.name).finish()
-  id = director().post("/accounts", body).int_at("id")
-  with_token(name, director().post("/accounts/{id}/token", "").text_at("token"))
-}
-
-test "only the director hands out tokens, and a new token ends the last one" {
-  with_server(() => {
-    (ann, sue) = (join("ann"), join("sue", :supervisor))
-    for member in [ann, sue] {
-      expect member.post("/accounts", `{"name":"eve","role":"supervisor"}`).status() == 403
-      expect member.post("/accounts/2/token", "").status() == 403
-    }
-
-    expect add_trench(ann, "A").status() == 201
-    expect director().post("/accounts/2/token", "").status() == 201
-    expect add_trench(ann, "B").status() == 401
-  })
-}
-
-test "someone whose token is revoked is shut out, and stays on the list of the team" {
-  with_server(() => {
-    (ann, sue) = (join("ann"), join("sue", :supervisor))
-    for member in [ann, sue] { expect member.delete("/accounts/2/token").status() == 403 }
-    expect director().delete("/accounts/2/token").status() == 204
-    expect ann.get("/accounts").status() == 401
-    expect sue.get("/accounts").json_at("items.1") == `{"id":2,"name":"ann","role":"digger"}`
-  })
-}
-
-test "ADMIN_TOKEN is the only way to be the director" {
-  with_server(() => {
-    expect director().post("/accounts", `{"name":"eve","role":"director"}`).status() == 400
-    expect director().post("/accounts/1/token", "").status() == 404
-  })
-}
+with main
 
 // ## Trenches
-
-fn add_trench(client: TestClient, name: Str) -> Reply {
-  client.post("/trenches", json.object().text("name", name).finish())
-}
 
 test "a trench needs a name of its own" {
   with_server(() => {
@@ -96,16 +40,6 @@ test "trenches are listed a page at a time" {
 }
 
 // ## Contexts
-
-fn add_context(client: TestClient, trench: Int, description: Str = "Brown silt") -> Reply {
-  body = json.object().int("trench", trench).text("description", description).finish()
-  client.post("/contexts", body)
-}
-
-// Returns one field of each item on a page.
-fn column(page: Reply, field: Str) -> List<Int> {
-  List.filled_by(page.int_at("items.size"), at => page.int_at("items.{at}.{field}"))
-}
 
 test "contexts are numbered across the site, and say who recorded them" {
   with_server(() => {
@@ -146,26 +80,6 @@ test "a context needs a real trench, and a description that can be stored" {
 
 // ## Bags
 
-// Makes two trenches, and the contexts 1 to `count`. The odd ones are in the first trench.
-fn dig(client: TestClient, count: Int) {
-  for name in ["North", "South"] { _ = add_trench(client, name) }
-  for at in 0..count {
-    expect add_context(client, at % 2 + 1).int_at("number") == at + 1
-  }
-}
-
-fn label(context: Int, material: Str) -> Text {
-  json.object().int("context", context).text("material", material).finish()
-}
-
-fn add_bag(client: TestClient, context: Int, material: Str = "pottery") -> Reply {
-  client.post("/bags", label(context, material))
-}
-
-fn bags_in(client: TestClient, context: Int) -> List<Int> {
-  column(client.get("/contexts/{context}/bags"), "id")
-}
-
 test "a bag is listed under its own context alone" {
   with_server(() => {
     ann = join("ann")
@@ -204,25 +118,6 @@ test "a retry doesn't record a bag twice, even if a reply is lost" {
 }
 
 // ## Relations
-
-fn relate(client: TestClient, above: Int, below: Int) -> Reply {
-  client.post("/relations", json.object().int("above", above).int("below", below).finish())
-}
-
-fn relate_all(client: TestClient, pairs: [(Int, Int)]) {
-  for (above, below) in pairs { expect relate(client, above, below).status() == 201 }
-}
-
-fn relations_of(client: TestClient, context: Int) -> List<(Int, Int)> {
-  page = client.get("/contexts/{context}/relations")
-  (aboves, belows) = (column(page, "above"), column(page, "below"))
-  List.filled_by(aboves.size, at => (aboves[at], belows[at]))
-}
-
-fn loop_in(reply: Reply) -> List<Int> {
-  expect reply.status() == 409 and reply.text_at("code") == "loop"
-  json.decode<List<Int>>(reply.json_at("chain"))
-}
 
 test "a relation is listed under both of its contexts, and recorded once" {
   with_server(() => {
@@ -330,10 +225,6 @@ test "the database itself refuses an import's loop that has falling ids, and is 
 
 // ## Finds beneath a context
 
-fn pottery_beneath(client: TestClient, context: Int) -> List<Int> {
-  column(client.get("/contexts/{context}/bags-beneath?material=pottery"), "id")
-}
-
 test "the pottery beneath a context is listed once, however far down and in whichever trench" {
   with_server(() => {
     ann = join("ann")
@@ -357,11 +248,6 @@ test "the pottery beneath a context is listed once, however far down and in whic
 }
 
 // ## Merges
-
-fn merge(client: TestClient, keep: Int, absorb: Int, reason: Str = "One floor") -> Reply {
-  body = json.object().int("keep", keep).int("absorb", absorb).text("reason", reason).finish()
-  client.post("/merges", body)
-}
 
 test "only a supervisor can merge" {
   with_server(() => {
@@ -421,15 +307,6 @@ test "an old number leads to its layer, through any number of merges" {
     expect merge(sue, 4, 4).text_at("code") == "same_context"
     expect merge(sue, 4, 6).status() == 404 and merge(sue, 6, 4).status() == 404
   })
-}
-
-fn stored_rows() -> List<List<List<Text?>>> {
-  [
-    test_db.rows("select * from context order by number"),
-    test_db.rows("select * from bag order by id"),
-    test_db.rows("select * from relation order by id"),
-    test_db.rows("select * from context_merge order by id"),
-  ]
 }
 
 test "a merge that would make a loop is refused whole, with the chain" {
@@ -509,8 +386,6 @@ fn race(count: Size, call: concurrent fn(Int, Str) -> Reply) -> List<Int> {
   _ = simulate(() => tasks.map_index(count, i => call(i, "key {i}")))
   List.filled_by(count, i => call(i, "key {i}").status())
 }
-
-fn keyed(client: TestClient, key: Str) -> TestClient { client.with_header("idempotency-key", key) }
 
 test "a merge and a relation that would make a loop between them aren't both saved" {
   set_time_limit(5m)
@@ -605,23 +480,6 @@ test "a bag that's sent back with the context that it shows keeps the number on 
   })
 }
 
-// Ann records contexts 1 to 5, and bag 1 in context 3. Then 3 is merged into 2, and 2 into 1.
-// Returns Ann.
-fn record_a_bag_and_merge_twice() -> TestClient {
-  (ann, sue) = (join("ann"), join("sue", :supervisor))
-  _ = add_trench(ann, "North")
-  for _ in 1..=5 { _ = add_context(ann, 1) }
-  _ = add_bag(ann, 3)
-  expect merge(sue, 2, 3).status() == 201 and merge(sue, 1, 2).status() == 201
-  ann
-}
-
-// Returns a bag's `context` and its `recorded_in`.
-fn place_of(bag: Reply) -> (Int, Int) {
-  expect bag.status() == 200
-  (bag.int_at("context"), bag.int_at("recorded_in"))
-}
-
 test "a bag keeps its label when a correction names an old number of its layer" {
   with_server(() => {
     ann = record_a_bag_and_merge_twice()
@@ -692,18 +550,6 @@ test "a context's description can be corrected, and nothing else about it" {
 }
 
 // ## Undoing a merge
-
-fn undo(client: TestClient, id: Int, reason: Str = "Two floors") -> Reply {
-  client.post("/merges/{id}/undo", json.object().text("reason", reason).finish())
-}
-
-fn merged_into(client: TestClient, context: Int) -> Int? {
-  json.decode<Int?>(client.get("/contexts/{context}").json_at("merged_into"))
-}
-
-fn history_of(client: TestClient, context: Int) -> List<Int> {
-  column(client.get("/contexts/{context}/merges"), "id")
-}
 
 test "any supervisor can undo a merge, once, and a refusal changes nothing" {
   with_server(() => {
@@ -836,12 +682,6 @@ test "a relation that's recorded by a merged number is still there after the und
 
 // ## What to check after a merge
 
-// Returns the ids of a merge's bags to check, and those of its relations.
-fn ids_to_check(client: TestClient, id: Int) -> (List<Int>, List<Int>) {
-  path = "/merges/{id}"
-  (paged_ids(client, "{path}/bags-to-check?"), paged_ids(client, "{path}/relations-to-check?"))
-}
-
 test "the lists to check have each record once, and go by the layer that it's in now" {
   with_server(() => {
     client = director()
@@ -960,20 +800,6 @@ test "a supervisor merges the wrong floors, and mends it" {
 }
 
 // ## Context sheets
-
-// `lists` has the body's other members, as they're to be sent.
-fn post_sheet(client: TestClient, lists: Str) -> Reply {
-  client.post("/contexts", "\{\"trench\":1,\"description\":\"Brown silt\",{lists}}")
-}
-
-fn add_sheet(client: TestClient, lies_below: [Int], lies_above: [Int]) -> Reply {
-  post_sheet(
-    client,
-    "\"lies_below\":{json.encode(lies_below)},\"lies_above\":{json.encode(lies_above)}",
-  )
-}
-
-fn numbers_from(first: Int, count: Size) -> List<Int> { List.filled_by(count, at => first + at) }
 
 fn field_names(reply: Reply) -> List<Text> {
   json.decode<Map<Text, json.RawJson>>(reply.body).keys()
@@ -1286,11 +1112,6 @@ test "after merges, each list gives every item once across its pages" {
     expect paged_ids(client, "/contexts/5/bags?") == [1, 2, 3, 4]
     expect paged_ids(client, "/contexts/5/merges?") == [1, 2, 3]
   })
-}
-
-fn refused_field(reply: Reply) -> Text {
-  expect reply.status() == 400
-  reply.text_at("field")
 }
 
 test "a mistyped search for pottery is refused, and doesn't give the bone too" {
@@ -1662,144 +1483,6 @@ test "a merge that was made before there were undos can be undone" {
     expect undo(director(), 2).status() == 200
     expect place_of(director().get("/bags/1")) == (2, 3)
     expect merge(director(), 1, 3).int_at("absorbed") == 2
-  })
-}
-
-// ## Every route
-
-fn set_up_team(name: Str) -> Customer {
-  // The test copies the first request to each token route. So those are for someone who has left,
-  // or it would sign its own people out.
-  leaver = join("{name} leaver")
-  leaver_id = column(director().get("/accounts"), "id").last() else panic("they've just joined")
-  _ = director().delete("/accounts/{leaver_id}/token")
-  (supervisor, digger) = (join("{name} supervisor", :supervisor), join("{name} digger"))
-  trench = add_trench(supervisor, name).int_at("id")
-  numbers = List.filled_by(6, _ => add_context(supervisor, trench, name).int_at("number"))
-  relate_all(supervisor, [(numbers[0], numbers[1]), (numbers[1], numbers[2])])
-  for number in numbers { _ = add_bag(supervisor, number) }
-  standing = merge(supervisor, numbers[0], numbers[3]).int_at("id")
-  _ = add_bag(supervisor, numbers[3])
-  relate_all(supervisor, [(numbers[3], numbers[2])])
-  _ = add_sheet(supervisor, [numbers[0], numbers[3]], [numbers[2]])
-  _ = undo(supervisor, merge(supervisor, numbers[4], numbers[5]).int_at("id"))
-
-  // The tests can't make up a `ListQuery`, so these give them some to copy.
-  _ = digger.get("/contexts?trench={trench}&limit=2&after=")
-  _ = digger.get("/merges/{standing}/bags-to-check?material=pottery&limit=2&after=")
-  for list in ["bags", "bags-beneath"] {
-    _ = digger.get("/contexts/{numbers[0]}/{list}?material=pottery&limit=2&after=")
-  }
-
-  Customer {
-    people: [director(), supervisor, digger],
-    refused: [
-      (digger, "POST /merges"),
-      (digger, "POST /merges/:id/undo"),
-      (digger, "POST /accounts"),
-      (supervisor, "POST /accounts"),
-      (digger, "/accounts/:id/token"),
-      (supervisor, "/accounts/:id/token"),
-      (leaver, "/*"),
-    ],
-    never_changes: [
-      ([digger], "select * from context_merge"),
-      ([digger], "select number, merged_into from context where merged_into is not null"),
-      (
-        [digger],
-        "select * from context where recorded_by in (select id from account where role <> 'digger')",
-      ),
-      (
-        [digger],
-        "select * from bag where recorded_by in (select id from account where role <> 'digger')",
-      ),
-      (
-        [digger],
-        "select * from relation where recorded_by in (select id from account where role <> 'digger')",
-      ),
-      ([supervisor, digger], "select id, name, role, token_hash::text from account"),
-    ],
-    never_sees: [([supervisor, digger], "select encode(token_hash, 'hex') from account")],
-  }
-}
-
-// This finds each route by itself, including any that's added later.
-test "no route lets a digger merge or change others' records, or anyone but the director change the team" {
-  set_time_limit(5m)
-  access_test.run(with_server, set_up_team, [:shared("/*")], read_rows: test_db.rows)
-}
-
-// A request that breaks one of the database's rules gets 500, so this finds a missing refusal.
-test "no request breaks a rule or gets a 500" (seed: request_search.Seed) {
-  set_time_limit(5m)
-  request_search.run(with_server, seed, set_up_team, requests: 150)
-}
-
-test "nobody without a token can read the register" {
-  with_server(() => {
-    dig(director(), 2)
-    _ = add_bag(director(), 1)
-    _ = merge(director(), 1, 2)
-    lists = ["bags", "bags-beneath", "relations", "merges"].map(list => "/contexts/1/{list}")
-      + ["bags", "relations"].map(list => "/merges/1/{list}-to-check")
-    for path in lists + ["/accounts", "/trenches", "/contexts", "/contexts/1", "/bags/1"] {
-      expect director().get(path).status() == 200
-      expect anonymous().get(path).status() == 401
-      expect with_token("eve", "a token that was never issued").get(path).status() == 401
-    }
-  })
-}
-
-// ## What's kept secret
-
-test "someone without a token can't tell what the register holds" {
-  set_time_limit(5m)
-  two_worlds.run(with_server, worlds => {
-    (ann, leaver) = (join("ann"), join("leaver"))
-    _ = director().delete("/accounts/3/token")
-    dig(ann, 1)
-    outsiders = [anonymous(), leaver, with_token("eve", "a token that was never issued")]
-    _ = worlds.secretly(owner: ann, outsiders, () => {
-      _ = add_trench(ann, "Hoard")
-      _ = add_context(ann, 3, "Pit with a hoard")
-      _ = relate(ann, 1, 2)
-      add_bag(ann, 2, "metal")
-    })
-  })
-}
-
-test "no reply to the team depends on someone else's token" {
-  set_time_limit(5m)
-  two_worlds.run(with_server, worlds => {
-    (ann, bo, sue) = (join("ann"), join("bo"), join("sue", :supervisor))
-    dig(ann, 2)
-    _ = worlds.secretly(owner: ann, outsiders: [bo, sue, anonymous()], () => {
-      director().delete("/accounts/2/token")
-    })
-  })
-}
-
-test "a token is neither stored nor logged, so a retry gets a new one" {
-  with_server(() => {
-    since = checkpoint()
-    _ = join("ann")
-    tokens =
-      List.filled_by(2, _ => keyed(director(), "k").post("/accounts/2/token", "").text_at("token"))
-    (lost, token) = (tokens[0], tokens[1])
-    expect with_token("ann", lost).get("/trenches").status() == 401
-    expect add_trench(keyed(with_token("ann", token), "k"), "North").status() == 201
-
-    // This has every row of every table, with bytes in hex.
-    tables = test_db.rows("""
-      select query_to_xml(format('select t::text from %I t', tablename), true, false, '')::text
-      from pg_tables where schemaname = 'public'
-      """)
-    stored = tables.filter_map(row => row[0]).join("")
-    expect stored.contains("North")
-    for secret in [lost[..], token[..], admin_token] {
-      expect not since.was_logged(secret)
-      expect not stored.contains(secret) and not stored.contains(codec.hex(secret))
-    }
   })
 }
 
@@ -2399,18 +2082,6 @@ fn shapes_with_no_loop() -> List<Int> {
 
 // That's the known count of acyclic directed graphs on four labeled points.
 expect shapes_with_no_loop().size == 543
-
-// Reads a list to its end, two items at a time. `path` has to have its `?` already.
-fn paged_ids(client: TestClient, path: Str) -> List<Int> {
-  var page = client.get("{path}&limit=2")
-  var ids = column(page, "id")
-  while json.parse(page.body).at("next").opt_text() is some(next) {
-    page = client.get("{path}&limit=2&after={next}")
-    ids += column(page, "id")
-  }
-
-  ids
-}
 
 // Adds four contexts after `base`, each with a bag of pottery and then one of bone.
 fn add_small_site(base: Int, relations: [(Int, Int)]) {
