@@ -1,8 +1,7 @@
 // These tests run the real server beside an empty database, on a simulated network and clock.
 import json
-import sql
+import sql { Statement }
 import tasks
-import server/db { Schema }
 import server/scenarios { Reply, TestClient, anonymous }
 import server/test_db
 import ./fields
@@ -12,6 +11,9 @@ import ./tests/calls {
   ids_to_check, join, keyed, loop_in, merge, merged_into, numbers_from, paged_ids, place_of,
   post_sheet, pottery_beneath, record_a_bag_and_merge_twice, refused_field, relate, relate_all,
   relations_of, stored_rows, undo, with_token,
+}
+import ./tests/other_program {
+  Checks, attempt, attempt_import, merging, relating, undoing, write, write_all,
 }
 
 with main
@@ -157,68 +159,25 @@ test "when two diggers would close a loop between them, only one is saved" {
   })
 }
 
-// Sends a statement past the routes, as another program might. Returns why the database refused it.
-fn refusal_of(statement: sql.Statement) -> Text {
-  with db.Pool = db.new_pool(), db.Db = test_db.of_scene() {
-    _ = db.execute(statement) catch e { return e.operator_message() }
-  }
-
-  "it was saved"
-}
-
-fn refusal_of_relation(above: Int, below: Int) -> Text {
-  refusal_of("""
-    insert into relation (above, below, recorded_above, recorded_below, recorded_by)
-    values ({above}, {below}, {above}, {below}, 1)
-    """)
-}
-
 test "the database itself refuses a loop" {
   with_server(() => {
     dig(director(), 3)
     relate_all(director(), [(1, 2), (2, 3)])
-    expect refusal_of_relation(3, 1).contains("relation_makes_no_loop")
-    moved = refusal_of("update relation set below = 1, recorded_below = 1 where above = 2")
-    expect moved.contains("relation_keeps_its_ends")
-    expect refusal_of_relation(1, 3) == "it was saved"
+    expect attempt(relating([(3, 1)])).breaks("relation_makes_no_loop")
+    moved = attempt("update relation set below = 1, recorded_below = 1 where above = 2")
+    expect moved.breaks("relation_keeps_its_ends")
+    expect attempt(relating([(1, 3)])) == :saved
   })
-}
-
-// A relation that an import gives its own id. It may say that it's from any context's sheet.
-data Imported { id: Int, above: Int, below: Int, sheet: Int? = none }
-
-// When an import has its constraints checked.
-type Checks = at_commit | after_each | after_the_first
-
-// Inserts each relation by a statement of its own, all in one serializable transaction.
-fn refusal_of_import(relations: [Imported], checks: Checks) -> Text {
-  with db.Pool = db.new_pool(), db.Db = test_db.of_scene() {
-    db.serializable(tx => {
-      if checks != :at_commit { tx.execute("set constraints all immediate") }
-      for Imported { id, above, below, sheet } in relations {
-        tx.execute("""
-          insert into relation (id, above, below, recorded_above, recorded_below, recorded_by, sheet)
-          values ({id}, {above}, {below}, {above}, {below}, 1, {sheet})
-          """)
-        if checks == :after_the_first { tx.execute("set constraints all deferred") }
-      }
-    }) catch e {
-      return e.operator_message()
-    }
-  }
-
-  "it was saved"
 }
 
 test "the database itself refuses an import's loop that has falling ids, and is checked as it goes" {
   with_server(() => {
     dig(director(), 7)
-    first = Imported { id: 106, above: 6, below: 5 }
-    refusal = refusal_of_import([first, Imported { id: 105, above: 5, below: 6 }], :after_each)
-    expect refusal.contains("no_loop") and relations_of(director(), 5).is_empty()
+    first = relating([(6, 5)], ids: [106])
+    expect attempt_import([first, relating([(5, 6)], ids: [105])], :after_each).breaks("no_loop")
+    expect relations_of(director(), 5).is_empty()
 
-    second = Imported { id: 105, above: 7, below: 6 }
-    expect refusal_of_import([first, second], :after_each) == "it was saved"
+    expect attempt_import([first, relating([(7, 6)], ids: [105])], :after_each) == :saved
     expect relations_of(director(), 6) == [(7, 6), (6, 5)]
   })
 }
@@ -322,50 +281,23 @@ test "a merge that would make a loop is refused whole, with the chain" {
   })
 }
 
-fn refusal_of_merge(kept: Int, absorbed: Int, by: Int) -> Text {
-  refusal_of("""
-    with renumbered as (update context set merged_into = {kept} where number = {absorbed})
-    insert into context_merge (kept, absorbed, reason, merged_by)
-    values ({kept}, {absorbed}, '', {by})
-    """)
-}
-
 test "the database itself refuses a bad merge, or a bag with no context" {
   with_server(() => {
     dig(join("ann"), 6)
     relate_all(director(), [(1, 2), (2, 3)])
-    expect refusal_of_merge(1, 3, by: 1).contains("end_makes_no_loop")
-    expect refusal_of_merge(1, 2, by: 1).contains("end_makes_no_loop")
-    expect refusal_of_merge(4, 5, by: 2).contains("merge_is_by_a_supervisor")
-    unrecorded = refusal_of("update context set merged_into = 4 where number = 5")
-    expect unrecorded.contains("context_follows_standing_merges")
-    expect refusal_of_merge(4, 5, by: 1) == "it was saved"
+    expect attempt(merging(1, 3)).breaks("end_makes_no_loop")
+    expect attempt(merging(1, 2)).breaks("end_makes_no_loop")
+    expect attempt(merging(4, 5, by: 2)).breaks("merge_is_by_a_supervisor")
+    unrecorded = attempt("update context set merged_into = 4 where number = 5")
+    expect unrecorded.breaks("context_follows_standing_merges")
+    expect attempt(merging(4, 5)) == :saved
 
     // Nothing can be left behind in a context that has been merged away.
-    expect refusal_of_merge(5, 6, by: 1).contains("context_merged_into")
+    expect attempt(merging(5, 6)).breaks("context_merged_into")
     _ = add_bag(director(), 5)
-    expect refusal_of("update bag set context = 5").contains("bag_follows_context")
-    expect refusal_of("update bag set context = 7, recorded_in = 7").contains("bag_follows_context")
+    expect attempt("update bag set context = 5").breaks("bag_follows_context")
+    expect attempt("update bag set context = 7, recorded_in = 7").breaks("bag_follows_context")
   })
-}
-
-// Merges two layers as an import might, in one statement whose constraints are checked at once.
-fn refusal_of_imported_merge(kept: Int, absorbed: Int) -> Text {
-  with db.Pool = db.new_pool(), db.Db = test_db.of_scene() {
-    db.serializable(tx => {
-      tx.execute("set constraints all immediate")
-      tx.execute("""
-        with history as (
-          insert into context_merge (kept, absorbed, reason, merged_by)
-          values ({kept}, {absorbed}, '', 1))
-        update context set merged_into = {kept} where current_number = {absorbed}
-        """)
-    }) catch e {
-      return e.operator_message()
-    }
-  }
-
-  "it was saved"
 }
 
 test "the database itself refuses an import's merge that makes a loop through an old number" {
@@ -373,7 +305,7 @@ test "the database itself refuses an import's merge that makes a loop through an
     dig(director(), 3)
     relate_all(director(), [(1, 3)])
     expect merge(director(), 2, 3).status() == 201
-    expect refusal_of_imported_merge(1, 2).contains("no_loop")
+    expect attempt_import([merging(1, 2)], :after_each).breaks("no_loop")
     expect relations_of(director(), 1) == [(1, 2)]
   })
 }
@@ -711,7 +643,7 @@ test "a record from the very moment of an undo is to be checked, and one from th
   with_server(() => {
     dig(director(), 3)
     expect undo(director(), merge(director(), 1, 2).int_at("id")).status() == 200
-    expect "it was saved" == refusal_of("""
+    write("""
       with moments as (
         select unnest(array[merged_at, merged_at + '1 us', undone_at, undone_at + '1 us']) moment
         from context_merge
@@ -885,7 +817,7 @@ test "a sheet's list has up to 100 numbers, and a bad one is refused before any 
 test "a sheet whose last relation can't be saved leaves nothing" {
   with_server(() => {
     dig(director(), 3)
-    expect refusal_of("alter table relation add check (below <> 3)") == "it was saved"
+    write("alter table relation add check (below <> 3)")
     before = stored_rows()
     expect add_sheet(director(), [1], [2, 3]).text_at("error") == "a value is invalid"
     expect stored_rows() == before
@@ -929,14 +861,14 @@ test "the database itself refuses a sheet's loop, whatever ids and times its rel
 
     // The loop is 4, 1, 2, 4, and the relation of 4 to 3 is no part of it.
     (gap, age) = (each(-21, -20, -1, 1, 20, 21), each(0h, 1h))
-    refusal = refusal_of("""
+    verdict = attempt("""
       with new_context as (
         insert into context (trench, description, recorded_by) values (1, '', 1))
       insert into relation (id, above, below, recorded_above, recorded_below, recorded_by, recorded_at)
       values (1000, 2, 4, 2, 4, 1, now()), (1000 + {gap}, 4, 1, 4, 1, 1, now()),
         (1000 + 2 * {gap}, 4, 3, 4, 3, 1, now() - {age})
       """)
-    expect refusal.contains("relation_makes_no_loop")
+    expect verdict.breaks("relation_makes_no_loop")
   })
 }
 
@@ -947,11 +879,11 @@ test "the database itself refuses to put back a sheet's relation that would now 
     expect director().delete("/relations/1").status() == 204
     relate_all(director(), [(2, 1)])
     scenarios.wait(1h)
-    refusal = refusal_of("""
+    verdict = attempt("""
       insert into relation (id, above, below, recorded_above, recorded_below, recorded_by, recorded_at)
       select 1, 1, 3, 1, 3, 1, recorded_at from relation where id = 2
       """)
-    expect refusal.contains("relation_makes_no_loop")
+    expect verdict.breaks("relation_makes_no_loop")
   })
 }
 
@@ -1036,7 +968,7 @@ test "a bag that another program gave a long description is shown whole, and can
     _ = add_bag(ann, 3)
     relate_all(ann, [(4, 3)])
     too_long = "é".repeat(4001)
-    expect refusal_of("update bag set description = {too_long}") == "it was saved"
+    write("update bag set description = {too_long}")
 
     shown = ann.get("/bags/1")
     expect shown.status() == 200 and shown.text_at("description") == too_long
@@ -1201,25 +1133,19 @@ test "every list refuses an empty filter, and one that has no name" {
 // Records one of everything, as another program might, with `text` wherever a table takes text.
 // Context 1 lies on 2, each has a bag, and 3 was merged into 1 while they were recorded.
 fn import_with_text(text: Str) {
-  expect "it was saved" == refusal_of("""
+  write("""
     with accounts as (insert into account (name, role) values ({text}, 'digger')),
       trenches as (insert into trench (name) values ({text}))
     insert into context (trench, description, recorded_by)
     select 1, {text}, 1 from generate_series(1, 3)
     """)
-  expect "it was saved" == refusal_of("""
-    with renumbered as (update context set merged_into = 1 where number = 3)
-    insert into context_merge (kept, absorbed, reason, merged_by) values (1, 3, {text}, 1)
-    """)
-  expect "it was saved" == refusal_of("""
+  write(merging(1, 3, reason: text))
+  write("""
     insert into bag (context, recorded_in, material, description, recorded_by)
     select n, n, 'pottery', {text}, 1 from generate_series(1, 2) n
     """)
   relate_all(director(), [(1, 2)])
-  expect "it was saved" == refusal_of("""
-    with renumbered as (update context set merged_into = null where number = 3)
-    update context_merge set undone_by = 1, undone_at = now(), undo_reason = {text}
-    """)
+  write(undoing(1, [3], reason: text))
 }
 
 // Postgres can't index a trench's name that's very much longer.
@@ -1264,17 +1190,17 @@ test "the database itself refuses to delete anything but a relation" {
     expect merge(director(), 1, 2).status() == 201
 
     // Nothing refers to these rows, so no foreign key holds them.
-    expect refusal_of("delete from account where id = 2").contains("account_is_never_deleted")
-    expect refusal_of("delete from trench where id = 3").contains("trench_is_never_deleted")
-    expect refusal_of("delete from context where number = 4").contains("context_is_never_deleted")
-    expect refusal_of("delete from bag").contains("bag_is_never_deleted")
-    expect refusal_of("delete from context_merge").contains("merge_is_never_deleted")
+    expect attempt("delete from account where id = 2").breaks("account_is_never_deleted")
+    expect attempt("delete from trench where id = 3").breaks("trench_is_never_deleted")
+    expect attempt("delete from context where number = 4").breaks("context_is_never_deleted")
+    expect attempt("delete from bag").breaks("bag_is_never_deleted")
+    expect attempt("delete from context_merge").breaks("merge_is_never_deleted")
 
     // The rules refuse a `truncate` too, though not by name.
-    expect refusal_of("truncate bag") == "it failed"
-    expect refusal_of("truncate context_merge") == "it failed"
+    expect attempt("truncate bag") == :refused("it failed")
+    expect attempt("truncate context_merge") == :refused("it failed")
     expect bags_in(director(), 1) == [1]
-    expect refusal_of("delete from relation") == "it was saved"
+    expect attempt("delete from relation") == :saved
   })
 }
 
@@ -1284,57 +1210,44 @@ test "the database itself keeps the history of merges true" {
     expect merge(director(), 1, 2).status() == 201
     before = stored_rows()
 
-    rewritten = refusal_of("update context_merge set reason = 'A whim'")
-    expect rewritten.contains("merge_only_changes_by_one_undo")
+    rewritten = attempt("update context_merge set reason = 'A whim'")
+    expect rewritten.breaks("merge_only_changes_by_one_undo")
 
-    invented = refusal_of(
-      "insert into context_merge (kept, absorbed, reason, merged_by) values (3, 4, '', 1)"
-    )
-    expect invented.contains("merge_in_the_history_was_made")
+    invented =
+      attempt("insert into context_merge (kept, absorbed, reason, merged_by) values (3, 4, '', 1)")
+    expect invented.breaks("merge_in_the_history_was_made")
 
-    unrecorded = refusal_of(
+    unrecorded = attempt(
       "insert into context (trench, description, recorded_by, merged_into) values (1, '', 1, 3)"
     )
-    expect unrecorded.contains("new_context_is_not_merged")
+    expect unrecorded.breaks("new_context_is_not_merged")
 
     // This has a row in the history, but would make the first merge's row false.
-    reversed = refusal_of("""
+    reversed = attempt("""
       with renumbered as (
         update context set merged_into = case when number = 1 then 2 end where number in (1, 2))
       insert into context_merge (kept, absorbed, reason, merged_by) values (2, 1, '', 1)
       """)
-    expect reversed.contains("context_follows_standing_merges")
+    expect reversed.breaks("context_follows_standing_merges")
 
     // These two merges would each lead to the other, and neither to context 3.
-    ring = refusal_of("""
+    ring = attempt("""
       with renumbered as (update context set merged_into = 3 where number in (1, 2))
       insert into context_merge (kept, absorbed, reason, merged_by) values (2, 1, '', 1)
       """)
-    expect ring.contains("new_merge_stands_and_keeps_a_layer")
+    expect ring.breaks("new_merge_stands_and_keeps_a_layer")
 
-    repeated = refusal_of(
-      "insert into context_merge (kept, absorbed, reason, merged_by) values (1, 2, '', 1)"
-    )
-    expect repeated.contains("one_standing_merge")
+    repeated =
+      attempt("insert into context_merge (kept, absorbed, reason, merged_by) values (1, 2, '', 1)")
+    expect repeated.breaks("one_standing_merge")
 
-    never_stood = refusal_of("""
+    never_stood = attempt("""
       insert into context_merge (kept, absorbed, reason, merged_by, undone_by, undone_at, undo_reason)
       values (1, 2, '', 1, 1, now(), '')
       """)
-    expect never_stood.contains("new_merge_stands_and_keeps_a_layer")
+    expect never_stood.breaks("new_merge_stands_and_keeps_a_layer")
     expect stored_rows() == before
   })
-}
-
-// Marks a merge as undone, and renumbers the contexts in `layer` as the first of them.
-fn refusal_of_undo(id: Int, layer: [Int], by: Int = 1, reason: Str = "One floor") -> Text {
-  refusal_of("""
-    with renumbered as (
-      update context set merged_into = nullif(({layer}::int8[])[1], number)
-      where number = any({layer}))
-    update context_merge set undone_by = {by}, undone_at = now(), undo_reason = '', reason = {reason}
-    where id = {id}
-    """)
 }
 
 test "the database itself keeps the layers what the merges that stand make them" {
@@ -1344,18 +1257,18 @@ test "the database itself keeps the layers what the merges that stand make them"
       expect merge(director(), keep, absorb).status() == 201
     }
 
-    expect refusal_of_undo(2, []).contains("undo_in_the_history_was_made")
-    unrecorded = refusal_of("update context set merged_into = null where number = 4")
-    expect unrecorded.contains("context_follows_standing_merges")
+    expect attempt(undoing(2, [])).breaks("undo_in_the_history_was_made")
+    unrecorded = attempt("update context set merged_into = null where number = 4")
+    expect unrecorded.breaks("context_follows_standing_merges")
 
     // Context 3 has to come back with 2, and 4 has to stay.
-    expect refusal_of_undo(2, [2]).contains("context_follows_standing_merges")
-    expect refusal_of_undo(2, [2, 3, 4]).contains("context_follows_standing_merges")
-    expect refusal_of_undo(2, [2, 3]) == "it was saved"
+    expect attempt(undoing(2, [2])).breaks("context_follows_standing_merges")
+    expect attempt(undoing(2, [2, 3, 4])).breaks("context_follows_standing_merges")
+    expect attempt(undoing(2, [2, 3])) == :saved
 
     // A merge that's been undone doesn't count for another.
-    again = refusal_of("update context set merged_into = 1 where number in (2, 3)")
-    expect again.contains("context_follows_standing_merges")
+    again = attempt("update context set merged_into = 1 where number in (2, 3)")
+    expect again.breaks("context_follows_standing_merges")
   })
 }
 
@@ -1363,17 +1276,17 @@ test "the database itself lets a supervisor undo a merge once, and nothing more"
   with_server(() => {
     dig(join("ann"), 2)
     expect merge(director(), 1, 2).status() == 201
-    expect refusal_of_undo(1, [2], by: 2).contains("undo_is_by_a_supervisor")
-    expect refusal_of_undo(1, [2], reason: "A whim").contains("merge_only_changes_by_one_undo")
-    expect refusal_of("update context_merge set undone_by = 1").contains("undo_is_recorded_whole")
-    expect refusal_of_undo(1, [2]) == "it was saved"
+    expect attempt(undoing(1, [2], by: 2)).breaks("undo_is_by_a_supervisor")
+    expect attempt(undoing(1, [2], reason: "A whim")).breaks("merge_only_changes_by_one_undo")
+    expect attempt("update context_merge set undone_by = 1").breaks("undo_is_recorded_whole")
+    expect attempt(undoing(1, [2])) == :saved
 
-    rewritten = refusal_of("update context_merge set undo_reason = 'A whim'")
+    rewritten = attempt("update context_merge set undo_reason = 'A whim'")
     taken_back =
-      refusal_of("update context_merge set undone_by = null, undone_at = null, undo_reason = null")
+      attempt("update context_merge set undone_by = null, undone_at = null, undo_reason = null")
 
-    for refusal in [refusal_of_undo(1, [2]), rewritten, taken_back] {
-      expect refusal.contains("merge_only_changes_by_one_undo")
+    for verdict in [attempt(undoing(1, [2])), rewritten, taken_back] {
+      expect verdict.breaks("merge_only_changes_by_one_undo")
     }
   })
 }
@@ -1384,18 +1297,18 @@ test "the database itself keeps where a record was made, when and by whom" {
     dig(ann, 2)
     _ = add_bag(ann, 1)
     relate_all(ann, [(1, 2)])
-    for (rule, refusal) in [
-      ("context", refusal_of("update context set trench = 2")),
-      ("context", refusal_of("update context set recorded_by = 1")),
-      ("context", refusal_of("update context set recorded_at = '2020-01-01Z'")),
-      ("bag", refusal_of("update bag set id = 2")),
-      ("bag", refusal_of("update bag set recorded_by = 1")),
-      ("bag", refusal_of("update bag set recorded_at = '2020-01-01Z'")),
-      ("relation", refusal_of("update relation set id = 2")),
-      ("relation", refusal_of("update relation set recorded_by = 1")),
-      ("relation", refusal_of("update relation set recorded_at = '2020-01-01Z'")),
+    for (rule, verdict) in [
+      ("context", attempt("update context set trench = 2")),
+      ("context", attempt("update context set recorded_by = 1")),
+      ("context", attempt("update context set recorded_at = '2020-01-01Z'")),
+      ("bag", attempt("update bag set id = 2")),
+      ("bag", attempt("update bag set recorded_by = 1")),
+      ("bag", attempt("update bag set recorded_at = '2020-01-01Z'")),
+      ("relation", attempt("update relation set id = 2")),
+      ("relation", attempt("update relation set recorded_by = 1")),
+      ("relation", attempt("update relation set recorded_at = '2020-01-01Z'")),
     ] {
-      expect refusal.contains("{rule}_keeps_its_origin")
+      expect verdict.breaks("{rule}_keeps_its_origin")
     }
   })
 }
@@ -1403,12 +1316,12 @@ test "the database itself keeps where a record was made, when and by whom" {
 test "the database itself refuses a new role, or another way to be the director" {
   with_server(() => {
     _ = join("ann")
-    promoted = refusal_of("update account set role = 'supervisor' where id = 2")
-    expect promoted.contains("account_keeps_its_role")
-    second = refusal_of("insert into account (name, role) values ('eve', 'director')")
-    expect second.contains("one_director_with_no_token")
-    with_stored_token = refusal_of("update account set token_hash = 'guess' where id = 1")
-    expect with_stored_token.contains("one_director_with_no_token")
+    promoted = attempt("update account set role = 'supervisor' where id = 2")
+    expect promoted.breaks("account_keeps_its_role")
+    second = attempt("insert into account (name, role) values ('eve', 'director')")
+    expect second.breaks("one_director_with_no_token")
+    with_stored_token = attempt("update account set token_hash = 'guess' where id = 1")
+    expect with_stored_token.breaks("one_director_with_no_token")
   })
 }
 
@@ -1420,7 +1333,7 @@ test "the database takes each material that the routes do, and refuses another" 
       expect column(director().get("/contexts/1/bags?material={material.name}"), "id") == [id]
     }
 
-    expect refusal_of("update bag set material = 'Pot'").contains("bag_has_a_known_material")
+    expect attempt("update bag set material = 'Pot'").breaks("bag_has_a_known_material")
   })
 }
 
@@ -1442,43 +1355,53 @@ test "every foreign key that follows a merge has an index" {
   })
 }
 
-test "a register that was in use before these rules is kept, and gets them" {
-  first_release = database.Migrations.steps[..13]
-  old_rows: List<Sql> = [
-    "insert into trench (name) values ('North')",
-    "insert into context (trench, description, recorded_by) select 1, '', 1 from generate_series(1, 3)",
-    "insert into bag (context, recorded_in, material, description, recorded_by) values (2, 2, 'pottery', '', 1)",
-    """
-      with renumbered as (update context set merged_into = 1 where number = 2)
-      insert into context_merge (kept, absorbed, reason, merged_by) values (1, 2, '', 1)
-      """,
-  ]
+// How many migrations two earlier releases had. The first ended with `merge_is_by_a_supervisor`,
+// and the other just before `add_undo_to_merge`.
+const steps_of_first_release = 13
+const steps_before_undos = 32
 
-  test_db.run(main, first_release, inserts: old_rows, () => {
+fn write_three_contexts() {
+  write("insert into trench (name) values ('North')")
+  write("""
+    insert into context (trench, description, recorded_by) select 1, '', 1 from generate_series(1, 3)
+    """)
+}
+
+fn write_pottery(context: Int, recorded_in: Int) {
+  write("""
+    insert into bag (context, recorded_in, material, description, recorded_by)
+    values ({context}, {recorded_in}, 'pottery', '', 1)
+    """)
+}
+
+// Starts today's server, which only answers once it has run the later migrations.
+fn upgrade() {
+  scenarios.start([])
+  scenarios.wait(1m)
+}
+
+test "a register from the first release is kept, and gets the later rules" {
+  with_stopped_server(steps_of_first_release, () => {
+    write_three_contexts()
+    write_pottery(2, recorded_in: 2)
+    write(merging(1, 2))
+
+    upgrade()
     expect merge(director(), 3, 2).status() == 201
     expect bags_in(director(), 3) == [1]
-    expect refusal_of("delete from bag").contains("bag_is_never_deleted")
+    expect attempt("delete from bag").breaks("bag_is_never_deleted")
   })
 }
 
 test "a merge that was made before there were undos can be undone" {
-  before_undos = database.Migrations.steps[..32]
-  old_rows: List<Sql> = [
-    "insert into trench (name) values ('North')",
-    "insert into context (trench, description, recorded_by) select 1, '', 1 from generate_series(1, 3)",
-    """
-      with renumbered as (update context set merged_into = 2 where number = 3)
-      insert into context_merge (kept, absorbed, reason, merged_by) values (2, 3, '', 1)
-      """,
-    """
-      with renumbered as (update context set merged_into = 1 where number in (2, 3))
-      insert into context_merge (kept, absorbed, reason, merged_by) values (1, 2, '', 1)
-      """,
-    "insert into bag (context, recorded_in, material, description, recorded_by) values (1, 3, 'pottery', '', 1)",
-    "analyze context_merge",
-  ]
+  with_stopped_server(steps_before_undos, () => {
+    write_three_contexts()
+    write(merging(2, 3))
+    write(merging(1, 2))
+    write_pottery(1, recorded_in: 3)
+    write("analyze context_merge")
 
-  test_db.run(main, before_undos, inserts: old_rows, () => {
+    upgrade()
     expect director().get("/contexts/1/merges").json_at("items.1.undone_at") == "null"
     expect undo(director(), 2).status() == 200
     expect place_of(director().get("/bags/1")) == (2, 3)
@@ -1986,7 +1909,7 @@ test "any two ordinary saves happen one at a time" {
 }
 
 // Takes a step while another program has written `statement` and had it checked, but not committed.
-fn exchange_during(statement: sql.Statement, team: [TestClient], step: Step) -> Exchange {
+fn exchange_during(statement: Statement, team: [TestClient], step: Step) -> Exchange {
   (_, taken) = tasks.all(
     () => {
       with db.Pool = db.new_pool(), db.Db = test_db.of_scene() {
@@ -2016,11 +1939,8 @@ test "a save that would make a loop with another program's relation is refused w
     ]
 
     (action, chain) = rivals[each(0..rivals.size)]
-    relating: sql.Statement = """
-      insert into relation (above, below, recorded_above, recorded_below, recorded_by)
-      values (2, 3, 2, 3, 1)
-      """
-    expect exchange_during(relating, team, Step { by: :sue, action }).outcome == :looped(chain)
+    taken = exchange_during(relating([(2, 3)]), team, Step { by: :sue, action })
+    expect taken.outcome == :looped(chain)
   })
 }
 
@@ -2032,13 +1952,10 @@ test "a save that meets another program's merge is made in the layer that's kept
     step = Step { by: :sue, action: :merge(1, 3) }
     expect register.accepts(Exchange { step, outcome: :merges([made]) })
 
-    merging: sql.Statement = """
-      with renumbered as (update context set merged_into = 1 where current_number = 3)
-      insert into context_merge (kept, absorbed, reason, merged_by) values (1, 3, 'sue', 4)
-      """
+    statement = merging(1, 3, by: Person.sue.id, reason: "sue")
     action: model.Action =
       each(:add_bag(6, :bone), :move_bag(5, 3), :relate(5, 3), :enter_sheet([3], []), :merge(5, 3))
-    taken = exchange_during(merging, team, Step { by: :sue, action })
+    taken = exchange_during(statement, team, Step { by: :sue, action })
     expect register.accepts(taken)
     follow(team, edit register, model.every_read())
   })
@@ -2083,23 +2000,22 @@ fn shapes_with_no_loop() -> List<Int> {
 // That's the known count of acyclic directed graphs on four labeled points.
 expect shapes_with_no_loop().size == 543
 
+// The same relations, among the four contexts after `base`.
+fn shifted(base: Int, relations: [(Int, Int)]) -> List<(Int, Int)> {
+  relations.map(((above, below)) => (base + above, base + below))
+}
+
 // Adds four contexts after `base`, each with a bag of pottery and then one of bone.
 fn add_small_site(base: Int, relations: [(Int, Int)]) {
-  (aboves, belows) = (relations.map(pair => base + pair.0), relations.map(pair => base + pair.1))
-  with db.Pool = db.new_pool(), db.Db = test_db.of_scene() {
-    _ = db.execute("""
-      with contexts as (
-        insert into context (trench, description, recorded_by)
-        select n % 2 + 1, '', 1 from generate_series(1, 4) n returning number
-      ), bags as (
-        insert into bag (context, recorded_in, material, description, recorded_by)
-        select number, number, material, '', 1
-        from contexts, unnest(array['pottery', 'bone']) material order by number, material desc)
-      insert into relation (above, below, recorded_above, recorded_below, recorded_by)
-      select above, below, above, below, 1
-      from unnest({aboves}::int8[], {belows}::int8[]) pair (above, below)
-      """)
-  }
+  contexts_and_bags: Statement = """
+    with contexts as (
+      insert into context (trench, description, recorded_by)
+      select n % 2 + 1, '', 1 from generate_series(1, 4) n returning number)
+    insert into bag (context, recorded_in, material, description, recorded_by)
+    select number, number, material, '', 1
+    from contexts, unnest(array['pottery', 'bone']) material order by number, material desc
+    """
+  write_all([contexts_and_bags, relating(shifted(base, relations))])
 }
 
 test "on every site of four contexts, the search finds just what's beneath, and no loop is missed" {
@@ -2127,15 +2043,6 @@ test "on every site of four contexts, the search finds just what's beneath, and 
   })
 }
 
-fn refusal_of_relations(base: Int, relations: [(Int, Int)]) -> Text {
-  (aboves, belows) = (relations.map(pair => base + pair.0), relations.map(pair => base + pair.1))
-  refusal_of("""
-    insert into relation (above, below, recorded_above, recorded_below, recorded_by)
-    select above, below, above, below, 1
-    from unnest({aboves}::int8[], {belows}::int8[]) pair (above, below)
-    """)
-}
-
 test "the database itself refuses every loop of four contexts, however its relations are saved" {
   set_time_limit(5m)
   (saved_before, is_reversed) = (each(0..3), each(false, true))
@@ -2145,8 +2052,8 @@ test "the database itself refuses every loop of four contexts, however its relat
     for at, shape in numbers_from(0, 3.pow(6)).filter(shape => not fine.has(shape)) {
       relations = if is_reversed { small_site(shape).reversed() } else { small_site(shape) }
       add_small_site(4 * at, relations[..saved_before])
-      refusal = refusal_of_relations(4 * at, relations[saved_before..])
-      expect refusal.contains("relation_makes_no_loop")
+      verdict = attempt(relating(shifted(4 * at, relations[saved_before..])))
+      expect verdict.breaks("relation_makes_no_loop")
     }
   })
 }
@@ -2170,20 +2077,22 @@ test "an import is refused just when it has a loop, whatever its ids and wheneve
     for checks in Checks.all {
       for count in 1..=drawn.size {
         pairs = drawn[..count].map(one => (Int(one.above), Int(one.below)))
-        relations = List.filled_by(count, at => Imported {
-          id: 100 * base + 8 * drawn[at].rank + at,
-          above: base + pairs[at].0,
-          below: base + pairs[at].1,
-          sheet: drawn[at].sheet.map(number => base + number),
-        })
+        statements = List.filled_by(
+          count,
+          at => relating(
+            shifted(base, [pairs[at]]),
+            ids: [100 * base + 8 * drawn[at].rank + at],
+            sheet: drawn[at].sheet.map(number => base + number),
+          ),
+        )
 
         add_small_site(base, [])
         base += 4
-        refusal = refusal_of_import(relations, checks)
+        verdict = attempt_import(statements, checks)
         if [1, 2, 3, 4].all(number => steps_down(pairs, number, number) is none) {
-          expect refusal == "it was saved"
+          expect verdict == :saved
         } else {
-          expect refusal.contains("no_loop")
+          expect verdict.breaks("no_loop")
         }
       }
     }
@@ -2204,11 +2113,11 @@ test "an import's merge is refused just when it makes a loop, whichever numbers 
     layers = numbers_from(1, model.context_count).filter(each => register.known_as(each) == each)
     for kept in layers {
       for absorbed in layers.filter(other => other != kept) {
-        refusal = refusal_of_imported_merge(kept, absorbed)
+        verdict = attempt_import([merging(kept, absorbed)], :after_each)
         if register.is_above(kept, absorbed) or register.is_above(absorbed, kept) {
-          expect refusal.contains("no_loop")
+          expect verdict.breaks("no_loop")
         } else {
-          expect refusal == "it was saved"
+          expect verdict == :saved
           made = history_of(director(), kept).last() else panic("it has just been merged")
           expect undo(director(), made).status() == 200
         }
