@@ -12,8 +12,11 @@ import ./tests/calls {
   post_sheet, pottery_beneath, record_a_bag_and_merge_twice, refused_field, relate, relate_all,
   relations_of, stored_rows, undo, with_token,
 }
-import ./tests/other_program {
-  Checks, attempt, attempt_import, merging, relating, undoing, write, write_all,
+import ./tests/other_program { Checks, attempt, attempt_import, merging, relating, undoing, write }
+import ./tests/small_sites { add_small_site, shapes_with_no_loop, shifted, small_site, steps_down }
+import ./tests/steps {
+  FewIds, FewSteps, Merges, Rounds, a_bag_in_each_context, exchange, follow, open_busy_site,
+  open_site, outcome_of, send,
 }
 
 with main
@@ -179,30 +182,6 @@ test "the database itself refuses an import's loop that has falling ids, and is 
 
     expect attempt_import([first, relating([(7, 6)], ids: [105])], :after_each) == :saved
     expect relations_of(director(), 6) == [(7, 6), (6, 5)]
-  })
-}
-
-// ## Finds beneath a context
-
-test "the pottery beneath a context is listed once, however far down and in whichever trench" {
-  with_server(() => {
-    ann = join("ann")
-    dig(ann, 7)
-
-    // There are two ways from 2 down to 5. Context 1 is higher, and 7 is off to the side.
-    relate_all(ann, [(1, 2), (2, 3), (2, 4), (3, 5), (4, 5), (5, 6), (7, 6)])
-    for context in 1..=7 { expect add_bag(ann, context).int_at("id") == context }
-    bone = add_bag(ann, 6, "bone").int_at("id")
-
-    expect pottery_beneath(ann, 2) == [3, 4, 5, 6]
-    expect pottery_beneath(ann, 6).is_empty()
-    expect column(ann.get("/contexts/5/bags-beneath"), "id") == [6, bone]
-    expect ann.get("/contexts/8/bags-beneath").status() == 404
-
-    path = "/contexts/2/bags-beneath?material=pottery&limit=3"
-    first = ann.get(path)
-    expect column(first, "id") == [3, 4, 5]
-    expect column(ann.get("{path}&after={first.text_at("next")}"), "id") == [6]
   })
 }
 
@@ -1411,113 +1390,6 @@ test "a merge that was made before there were undos can be undone" {
 
 // ## The server against a plain model
 
-// Sets up the site that a new Model stands for. Returns a client for each Person.
-fn open_site() -> List<TestClient> {
-  team = [director(), join("ann"), join("bo"), join("sue", :supervisor)]
-  dig(team[Int(Person.ann)], model.context_count)
-  team
-}
-
-fn send(client: TestClient, step: Step) -> Reply {
-  match step.action {
-    :relate(above, below) => relate(client, above, below)
-    :enter_sheet(lies_below, lies_above) => add_sheet(client, lies_below, lies_above)
-    :merge(keep, absorb) => merge(client, keep, absorb, reason: step.by.name)
-    :undo(id) => undo(client, id, reason: "{step.by.name} undid it")
-    :withdraw(id) => client.delete("/relations/{id}")
-    :add_bag(number, material) => {
-      body = json.object().int("context", number).text("material", material.name)
-      client.post("/bags", body.text("description", step.by.name).finish())
-    }
-    :move_bag(id, number) =>
-      client.patch("/bags/{id}", json.object().int("context", number).finish())
-    :relabel_bag(id, context, recorded_in) => {
-      body = json.object().int("recorded_in", recorded_in)
-      whole = if context is some(number) { body.int("context", number) } else { body }
-      client.patch("/bags/{id}", whole.finish())
-    }
-    :set_material(id, material) => {
-      client.patch("/bags/{id}", json.object().text("material", material.name).finish())
-    }
-    :describe(number) => {
-      client.patch("/contexts/{number}", json.object().text("description", step.by.name).finish())
-    }
-    :list_contexts => client.get("/contexts")
-    :read(listing, number) => client.get("/contexts/{number}{path_of(listing)}")
-    :check(list, id) => client.get("/merges/{id}{path_to_check(list)}")
-  }
-}
-
-table path_to_check(list: model.Checklist) -> Str {
-  :bags      => "/bags-to-check"
-  :pottery   => "/bags-to-check?material=pottery"
-  :relations => "/relations-to-check"
-}
-
-table path_of(listing: model.Listing) -> Str {
-  :context         => ""
-  :bags            => "/bags"
-  :bags_beneath    => "/bags-beneath"
-  :pottery_beneath => "/bags-beneath?material=pottery"
-  :relations       => "/relations"
-  :merges          => "/merges"
-}
-
-fn outcome_of(action: model.Action, reply: Reply) -> model.Outcome {
-  match reply.status() {
-    400 => return :bad_request
-    403 => return :forbidden
-    404 => return :not_found
-    409 if reply.text_at("code") == "loop" => return :looped(loop_in(reply))
-    409 => return :conflict(reply.text_at("code"))
-    else => {}
-  }
-
-  expect reply.status() == match action {
-    :relate(_, _) | :enter_sheet(_, _) | :merge(_, _) | :add_bag(_, _) => 201
-    :withdraw(_) => 204
-    else => 200
-  }
-
-  match action {
-    :relate(_, _) => :relations([json.decode<model.Relation>(reply.body)])
-    :enter_sheet(_, _) => {
-      context = json.decode<model.Context>(reply.body)
-      :sheet(context, column(director().get("/contexts/{context.number}/relations"), "id"))
-    }
-    :list_contexts => :contexts(json.decode<List<model.Context>>(reply.json_at("items")))
-    :merge(_, _) | :undo(_) => :merges([json.decode<model.Merge>(reply.body)])
-    :withdraw(_) => :withdrawn
-    :add_bag(_, _) | :move_bag(_, _) | :relabel_bag(_, _, _) | :set_material(_, _) =>
-      :bags([json.decode<model.Bag>(reply.body)])
-    :describe(_) | :read(:context, _) => :context(json.decode<model.Context>(reply.body))
-    :read(:relations, _) | :check(:relations, _) =>
-      :relations(json.decode<List<model.Relation>>(reply.json_at("items")))
-    :read(:merges, _) => :merges(json.decode<List<model.Merge>>(reply.json_at("items")))
-    :read(_, _) | :check(_, _) => :bags(json.decode<List<model.Bag>>(reply.json_at("items")))
-  }
-}
-
-fn exchange(team: [TestClient], step: Step) -> Exchange {
-  Exchange { step, outcome: outcome_of(step.action, send(team[Int(step.by)], step)) }
-}
-
-// Takes each step on both the server and the model.
-fn follow(team: [TestClient], edit register: Model, steps: [Step]) {
-  for step in steps {
-    taken = exchange(team, step)
-    expect register.accepts(taken)
-  }
-}
-
-// The diggers take turns, so each has bags that the other may not correct.
-fn a_bag_in_each_context() -> List<Step> {
-  List.filled_by(model.context_count, at => Step {
-    by: if at % 2 == 0 { :ann } else { :bo },
-    action: :add_bag(at + 1, :pottery),
-  })
-}
-
 type Steps = List<Step> where it.size <= 40
 
 test "the server agrees with a plain model" (steps: Steps) {
@@ -1527,27 +1399,6 @@ test "the server agrees with a plain model" (steps: Steps) {
     follow(open_site(), edit register, a_bag_in_each_context() + steps + model.every_read())
   })
 }
-
-// A supervisor merges two contexts, records a bag and a relation, and then may undo some merge.
-data Round {
-  merge: (model.Number, model.Number),
-  bag: (model.Number, model.Material),
-  relation: (model.Number, model.Number),
-  undo: model.RecordId?,
-}
-
-fn Round.steps(self) -> List<Step> {
-  var actions: List<model.Action> = [
-    :merge(@merge.0, @merge.1),
-    :add_bag(@bag.0, @bag.1),
-    :relate(@relation.0, @relation.1),
-  ]
-  if @undo is some(id) { actions.push(:undo(id)) }
-  actions.map(action => Step { by: :sue, action })
-}
-
-type Rounds = List<Round> where it.size <= 8
-type FewIds = List<model.RecordId> where it.size <= 4
 
 // Few of the steps above are undos that work, so here every round has a merge.
 test "the server agrees with the model through many merges and undos, in any order" (
@@ -1604,8 +1455,6 @@ fn send_back(path: Str, fields: [Str]) {
   }
 }
 
-type FewSteps = List<Step> where it.size <= 10
-
 // This doesn't ask the model what a correction does, since that could share a route's mistake.
 test "a record that's sent back as it's shown doesn't change" (steps: FewSteps) {
   set_time_limit(5m)
@@ -1624,8 +1473,6 @@ test "a record that's sent back as it's shown doesn't change" (steps: FewSteps) 
     expect stored_rows() == before
   })
 }
-
-type Merges = List<(model.Number, model.Number)> where it.size <= 8
 
 // Nor does this. A form may have been opened before any of the merges, so it may have any number.
 test "no number of a bag's own layer changes the bag" (pairs: Merges) {
@@ -1708,21 +1555,6 @@ test "a relation that's saved or already recorded stays between the numbers that
     for id in 1..=pairs.size + 1 { _ = undo(client, id) }
     for (above, below) in told { expect relations_of(client, above).has((above, below)) }
   })
-}
-
-// ## Races against the model
-// Whatever two people send at once, the replies and the register have to be as if one went first.
-
-// Context 1 lies on 2, and 3 on 4. Each context has a bag, and 6 has been merged into 3.
-fn open_busy_site() -> (List<TestClient>, Model) {
-  team = open_site()
-  var register = Model()
-  relations =
-    [(1, 2), (3, 4)].map(((above, below)) => Step { by: :ann, action: :relate(above, below) })
-
-  merge = Step { by: :sue, action: :merge(3, 6) }
-  follow(team, edit register, a_bag_in_each_context() + relations + [merge])
-  (team, register)
 }
 
 fn expect_one_at_a_time(team: [TestClient], before: Model, racing: [Exchange]) {
@@ -1958,88 +1790,6 @@ test "a save that meets another program's merge is made in the layer that's kept
     taken = exchange_during(statement, team, Step { by: :sue, action })
     expect register.accepts(taken)
     follow(team, edit register, model.every_read())
-  })
-}
-
-// ## Every small site
-// No proof covers the SQL that walks down from a context, so this tries it on every shape of site.
-
-const pairs_of_four: List<(Int, Int)> = [(1, 2), (1, 3), (1, 4), (2, 3), (2, 4), (3, 4)]
-
-// Each digit of `shape`, in base 3, says whether a pair is related, and which way up.
-fn small_site(shape: Int) -> List<(Int, Int)> {
-  var relations = List<(Int, Int)>()
-  for at, (one, other) in pairs_of_four {
-    match shape / 3.pow(at) % 3 {
-      1 => relations.push((one, other))
-      2 => relations.push((other, one))
-      else => {}
-    }
-  }
-
-  relations
-}
-
-// The fewest relations on any way from `top` down to `bottom`.
-fn steps_down(relations: [(Int, Int)], top: Int, bottom: Int) -> Int? {
-  var level: List<Int> = [top]
-  for steps in 1..=4 {
-    level = relations.filter(((above, _)) => level.has(above)).map(((_, below)) => below)
-    if level.has(bottom) { return steps }
-  }
-
-  none
-}
-
-fn shapes_with_no_loop() -> List<Int> {
-  List.filled_by(3.pow(6), shape => shape).filter(shape => {
-    [1, 2, 3, 4].all(number => steps_down(small_site(shape), number, number) is none)
-  })
-}
-
-// That's the known count of acyclic directed graphs on four labeled points.
-expect shapes_with_no_loop().size == 543
-
-// The same relations, among the four contexts after `base`.
-fn shifted(base: Int, relations: [(Int, Int)]) -> List<(Int, Int)> {
-  relations.map(((above, below)) => (base + above, base + below))
-}
-
-// Adds four contexts after `base`, each with a bag of pottery and then one of bone.
-fn add_small_site(base: Int, relations: [(Int, Int)]) {
-  contexts_and_bags: Statement = """
-    with contexts as (
-      insert into context (trench, description, recorded_by)
-      select n % 2 + 1, '', 1 from generate_series(1, 4) n returning number)
-    insert into bag (context, recorded_in, material, description, recorded_by)
-    select number, number, material, '', 1
-    from contexts, unnest(array['pottery', 'bone']) material order by number, material desc
-    """
-  write_all([contexts_and_bags, relating(shifted(base, relations))])
-}
-
-test "on every site of four contexts, the search finds just what's beneath, and no loop is missed" {
-  set_time_limit(5m)
-  shapes = shapes_with_no_loop()
-  share = each(0..8)
-  with_server(() => {
-    client = director()
-    dig(client, 0)
-    for at, shape in shapes.filter(shape => shape % 8 == share) {
-      (base, relations) = (4 * at, small_site(shape))
-      add_small_site(base, relations)
-      for top in 1..=4 {
-        var pottery = List<Int>()
-        for bottom in 1..=4 {
-          steps = steps_down(relations, top, bottom) else continue
-          pottery.push(2 * (base + bottom) - 1)
-          expect loop_in(relate(client, base + bottom, base + top)).size == steps + 2
-          expect loop_in(merge(client, base + bottom, base + top)).size == steps + 1
-        }
-
-        expect paged_ids(client, "/contexts/{base + top}/bags-beneath?material=pottery") == pottery
-      }
-    }
   })
 }
 
