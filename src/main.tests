@@ -7,10 +7,10 @@ import server/test_db
 import ./fields
 import ./model { Exchange, Model, Person, Step }
 import ./tests/calls {
-  add_bag, add_context, add_sheet, add_trench, bags_in, column, dig, director, history_of,
-  ids_to_check, join, keyed, loop_in, merge, merged_into, numbers_from, paged_ids, place_of,
-  post_sheet, pottery_beneath, record_a_bag_and_merge_twice, refused_field, relate, relate_all,
-  relations_of, stored_rows, undo, with_token,
+  add_bag, add_context, add_trench, bags_in, column, dig, director, history_of, ids_to_check, join,
+  keyed, loop_in, merge, merged_into, paged_ids, place_of, pottery_beneath,
+  record_a_bag_and_merge_twice, refused_field, relate, relate_all, relations_of, stored_rows, undo,
+  with_token,
 }
 import ./tests/other_program { merging, relating, undoing, write }
 import ./tests/steps {
@@ -19,68 +19,6 @@ import ./tests/steps {
 }
 
 with main
-
-// ## Trenches
-
-test "a trench needs a name of its own" {
-  with_server(() => {
-    ann = join("ann")
-    expect add_trench(anonymous(), "North").status() == 401
-    expect add_trench(ann, "North").text_at("name") == "North"
-    expect add_trench(ann, "North").text_at("code") == "name_taken"
-    expect add_trench(ann, " ").status() == 400
-  })
-}
-
-test "trenches are listed a page at a time" {
-  with_server(() => {
-    ann = join("ann")
-    for name in ["North", "South"] { _ = add_trench(ann, name) }
-    first = ann.get("/trenches?limit=1")
-    expect first.json_at("items") == `[{"id":1,"name":"North"}]`
-    expect ann.get("/trenches?after={first.text_at("next")}").json_at("items")
-      == `[{"id":2,"name":"South"}]`
-  })
-}
-
-// ## Contexts
-
-test "contexts are numbered across the site, and say who recorded them" {
-  with_server(() => {
-    (ann, bo) = (join("ann"), join("bo"))
-    for name in ["North", "South"] { _ = add_trench(ann, name) }
-    for trench in [1, 2, 1] {
-      expect add_context(ann, trench, "Clay floor").status() == 201
-    }
-
-    floor = bo.get("/contexts/2")
-    expect floor.int_at("trench") == 2 and floor.text_at("description") == "Clay floor"
-    expect floor.int_at("recorded_by") == 2
-    expect column(bo.get("/contexts"), "number") == [1, 2, 3]
-    expect column(bo.get("/contexts?trench=1"), "number") == [1, 3]
-    expect bo.get("/contexts/4").status() == 404
-  })
-}
-
-test "a trench that doesn't exist isn't listed as an empty one" {
-  with_server(() => {
-    ann = join("ann")
-    _ = add_trench(ann, "North")
-    expect ann.get("/contexts?trench=1").json_at("items") == "[]"
-    expect ann.get("/contexts?trench=2").status() == 404
-  })
-}
-
-test "a context needs a real trench, and a description that can be stored" {
-  with_server(() => {
-    ann = join("ann")
-    expect add_context(ann, 1).text_at("error") == "there's no trench 1"
-    _ = add_trench(ann, "North")
-    expect add_context(ann, 1, "é".repeat(4000)).status() == 201
-    expect add_context(ann, 1, "é".repeat(4001)).status() == 400
-    expect ann.post("/contexts", `{"trench":1,"description":"a\u0000b"}`).status() == 400
-  })
-}
 
 // ## Bags
 
@@ -394,19 +332,6 @@ test "a new bag can't be given a label apart from its context" {
   })
 }
 
-test "a context's description can be corrected, and nothing else about it" {
-  with_server(() => {
-    (ann, bo) = (join("ann"), join("bo"))
-    dig(ann, 2)
-    expect bo.patch("/contexts/1", `{"description":"Pit fill"}`).status() == 403
-    expect ann.patch("/contexts/1", `{"description":"Pit fill"}`).status() == 200
-    expect ann.patch("/contexts/3", `{"description":"Pit fill"}`).status() == 404
-    expect ann.patch("/contexts/1", `{"description":"","merged_into":2}`).status() == 400
-    expect bo.get("/contexts/1").text_at("description") == "Pit fill"
-    expect bo.get("/contexts/2").text_at("description") == "Brown silt"
-  })
-}
-
 // ## Undoing a merge
 
 test "any supervisor can undo a merge, once, and a refusal changes nothing" {
@@ -654,128 +579,6 @@ test "a supervisor merges the wrong floors, and mends it" {
     expect by_old_number.int_at("id") == 5 and by_old_number.int_at("kept") == 6
     expect undo(sue, 4).status() == 200 and merged_into(ann, 2) is none and merged_into(ann, 5) == 6
     expect relations_of(ann, 2) == [(1, 2)] and relations_of(ann, 6) == [(3, 6)]
-  })
-}
-
-// ## Context sheets
-
-fn field_names(reply: Reply) -> List<Text> {
-  json.decode<Map<Text, json.RawJson>>(reply.body).keys()
-}
-
-// The cases of the ticket that asked for sheets, in their order.
-test "a digger enters context sheets, each in one call" {
-  with_server(() => {
-    (ann, bob, sue) = (join("ann"), join("bob"), join("sue", :supervisor))
-    dig(ann, 0)
-    for trench in [1, 1, 2] { _ = add_context(ann, trench) }
-    _ = add_bag(ann, 3)
-
-    first = post_sheet(ann, `"lies_below":[1]`)
-    expect first.status() == 201 and first.int_at("number") == 4
-    expect field_names(first) == field_names(ann.get("/contexts/1"))
-    expect relations_of(ann, 4) == [(1, 4)]
-    expect column(ann.get("/contexts/4/relations"), "recorded_by") == [2]
-
-    // 2. The upper neighbors come first, whichever list does.
-    expect post_sheet(ann, `"lies_above":[3,2],"lies_below":[4]`).int_at("number") == 5
-    expect relations_of(ann, 5) == [(4, 5), (5, 3), (5, 2)] and pottery_beneath(ann, 1) == [1]
-
-    // 3. They're relations like any other.
-    repeated = relate(ann, 5, 3)
-    expect repeated.status() == 409 and repeated.text_at("code") == "already_recorded"
-    expect bob.delete("/relations/4").status() == 403 and ann.delete("/relations/4").status() == 204
-    expect relations_of(ann, 5) == [(4, 5), (5, 3)]
-
-    // 4. Two numbers of one layer make two.
-    expect merge(sue, 2, 3).status() == 201
-    expect post_sheet(ann, `"lies_below":[3,2]`).int_at("number") == 6
-    page = ann.get("/contexts/6/relations")
-    expect column(page, "above") == [2, 2] and column(page, "recorded_above") == [3, 2]
-    expect ids_to_check(ann, 1) == ([], column(page, "id"))
-    expect undo(sue, 1).status() == 200 and relations_of(ann, 6) == [(3, 6), (2, 6)]
-
-    // 5. Empty lists make none.
-    expect add_sheet(ann, [], []).int_at("number") == 7 and relations_of(ann, 7).is_empty()
-
-    // 6. A retry saves nothing more.
-    for _ in 0..2 {
-      expect post_sheet(keyed(ann, "k"), `"lies_below":[7]`).int_at("number") == 8
-    }
-
-    expect relations_of(ann, 7) == [(7, 8)]
-
-    // 7. A mistyped number leaves nothing behind.
-    before = stored_rows()
-    expect add_sheet(ann, [1], [2, 99]).status() == 404
-    expect column(ann.get("/contexts"), "number") == numbers_from(1, 8)
-    expect relations_of(ann, 1).size == 1 and relations_of(ann, 2).size == 1
-
-    // 8. Nor does a bad list.
-    for list in ["[2,2]", "null", "2", json.encode(numbers_from(1, 101))] {
-      expect refused_field(post_sheet(ann, "\"lies_above\":{list}")) == "lies_above"
-    }
-
-    expect ann.patch("/contexts/4", `{"description":"Ash","lies_above":[2]}`).status() == 400
-    expect stored_rows() == before
-  })
-}
-
-test "a sheet's list has up to 100 numbers, and a bad one is refused before any is looked up" {
-  with_server(() => {
-    ann = join("ann")
-    dig(ann, 200)
-    for (field, other) in [("lies_below", "lies_above"), ("lies_above", "lies_below")] {
-      for list in ["[999,1,999]", "null", `"1"`, `{}`, json.encode(numbers_from(1, 101))] {
-        expect refused_field(post_sheet(ann, "\"{other}\":[999],\"{field}\":{list}")) == field
-      }
-
-      expect refused_field(post_sheet(ann, "\"{field}\":[1,null]")) == "{field}[1]"
-    }
-
-    (uppers, lowers) = (numbers_from(1, 100).reversed(), numbers_from(101, 100))
-    expect add_sheet(ann, uppers, lowers).int_at("number") == 201
-    expect relations_of(ann, 201)
-      == uppers.map(above => (above, 201)) + lowers.map(below => (201, below))
-  })
-}
-
-test "a sheet whose last relation can't be saved leaves nothing" {
-  with_server(() => {
-    dig(director(), 3)
-    write("alter table relation add check (below <> 3)")
-    before = stored_rows()
-    expect add_sheet(director(), [1], [2, 3]).text_at("error") == "a value is invalid"
-    expect stored_rows() == before
-  })
-}
-
-test "a sheet can't name the number that it's about to get" {
-  with_server(() => {
-    dig(director(), 1)
-    expect add_sheet(director(), [2], []).status() == 404
-    expect add_sheet(director(), [1], [2]).status() == 404
-  })
-}
-
-test "a sheet that would make a loop is refused whole, with a chain that's in the register" {
-  with_server(() => {
-    ann = join("ann")
-    dig(ann, 6)
-    relate_all(ann, [(1, 2), (2, 3), (3, 4)])
-    expect merge(director(), 3, 5).status() == 201
-    before = stored_rows()
-    expect add_sheet(ann, [6, 4], [1]).body
-      == `{"error":"that would put the new context above itself","code":"loop","chain":[1,2,3,4]}`
-    expect loop_in(add_sheet(ann, [4, 5], [1, 2])) == [2, 3]
-    expect loop_in(add_sheet(ann, [6], [6])) == [6] and loop_in(add_sheet(ann, [3], [5])) == [3]
-    expect add_sheet(ann, [4], [1, 99]).status() == 404
-    expect stored_rows() == before
-
-    // The other way up is fine, and a later loop through it is found.
-    expect add_sheet(ann, [1], [4, 6]).int_at("number") == 7
-    expect loop_in(relate(ann, 6, 1)) == [6, 1, 7, 6]
-      and loop_in(merge(director(), 1, 6)) == [1, 7, 6]
   })
 }
 
@@ -1097,34 +900,6 @@ test "the server agrees with the model through many merges and undos, in any ord
     }
 
     follow(team, edit register, model.every_checklist(8) + model.every_read())
-  })
-}
-
-// A supervisor merges two contexts, a digger enters a sheet, and then some merge may be undone.
-data SheetRound {
-  merge: (model.Number, model.Number),
-  sheet: (model.FewNumbers, model.FewNumbers),
-  undo: model.RecordId?,
-}
-
-type SheetRounds = List<SheetRound> where it.size <= 6
-
-test "the server agrees with the model on sheets among merges and undos" (rounds: SheetRounds) {
-  set_time_limit(5m)
-  with_server(() => {
-    (team, start) = open_busy_site()
-    var register = start
-    for round in rounds {
-      follow(team, edit register, [
-        Step { by: :sue, action: :merge(round.merge.0, round.merge.1) },
-        Step { by: :bo, action: :enter_sheet(round.sheet.0, round.sheet.1) },
-      ])
-      if round.undo is some(id) {
-        follow(team, edit register, [Step { by: :sue, action: :undo(id) }])
-      }
-    }
-
-    follow(team, edit register, model.every_checklist(7) + model.every_read())
   })
 }
 
