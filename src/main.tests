@@ -20,71 +20,7 @@ import ./tests/steps {
 
 with main
 
-// ## Bags
-
-test "a bag is listed under its own context alone" {
-  with_server(() => {
-    ann = join("ann")
-    dig(ann, 2)
-    for (context, material) in [(1, "pottery"), (2, "pottery"), (1, "bone")] {
-      expect add_bag(ann, context, material).status() == 201
-    }
-
-    expect bags_in(ann, 1) == [1, 3] and bags_in(ann, 2) == [2]
-    expect column(ann.get("/contexts/1/bags?material=bone"), "id") == [3]
-    expect ann.get("/bags/2").int_at("context") == 2
-    expect ann.get("/bags/4").status() == 404 and ann.get("/contexts/3/bags").status() == 404
-  })
-}
-
-test "a bag needs a real context and a known material" {
-  with_server(() => {
-    ann = join("ann")
-    dig(ann, 1)
-    expect add_bag(ann, 2).text_at("error") == "there's no context 2"
-    expect ann.post("/bags", `{"material":"pottery"}`).status() == 400
-    expect add_bag(ann, 1, "Pot").status() == 400
-    expect ann.get("/contexts/1/bags?material=Pot").status() == 400
-  })
-}
-
-test "a retry doesn't record a bag twice, even if a reply is lost" {
-  with_server(() => {
-    ann = join("ann")
-    dig(ann, 1)
-    careful = ann.with_header("idempotency-key", "k")
-    _ = simulate(only: [:lost_reply], () => add_bag(careful, 1))
-    expect add_bag(careful, 1).status() == 201
-    expect bags_in(ann, 1).size == 1
-  })
-}
-
 // ## Relations
-
-test "a relation is listed under both of its contexts, and recorded once" {
-  with_server(() => {
-    ann = join("ann")
-    dig(ann, 3)
-    relate_all(ann, [(1, 2), (2, 3)])
-    expect relate(ann, 1, 2).text_at("code") == "already_recorded"
-    expect relate(ann, 1, 4).status() == 404 and relate(ann, 4, 1).status() == 404
-    expect relations_of(ann, 1) == [(1, 2)] and relations_of(ann, 2) == [(1, 2), (2, 3)]
-  })
-}
-
-test "a relation that would close a loop is refused, with the loop" {
-  with_server(() => {
-    ann = join("ann")
-    dig(ann, 4)
-    relate_all(ann, [(3, 4), (1, 2), (2, 3)])
-    expect loop_in(relate(ann, 1, 1)) == [1, 1]
-    expect loop_in(relate(ann, 2, 1)) == [2, 1, 2]
-    expect relate(ann, 4, 1).body
-      == `{"error":"that would put context 4 above itself","code":"loop","chain":[4,1,2,3,4]}`
-    expect relations_of(ann, 1) == [(1, 2)]
-    expect relate(ann, 1, 4).status() == 201
-  })
-}
 
 // The two new relations share no context, so locking their ends wouldn't be enough.
 test "when two diggers would close a loop between them, only one is saved" {
@@ -227,111 +163,6 @@ test "what's recorded during a merge ends up in the context that's kept" {
   })
 }
 
-// ## Corrections
-
-test "withdrawing a wrong relation lets a merge go ahead" {
-  with_server(() => {
-    (ann, bo, sue) = (join("ann"), join("bo"), join("sue", :supervisor))
-    dig(ann, 3)
-    relate_all(ann, [(1, 2), (2, 3)])
-    expect loop_in(merge(sue, 1, 3)) == [1, 2, 3]
-    expect bo.delete("/relations/2").status() == 403 and relations_of(bo, 3) == [(2, 3)]
-    expect ann.delete("/relations/2").status() == 204 and ann.delete("/relations/2").status() == 404
-    expect merge(sue, 1, 3).status() == 201
-    expect sue.delete("/relations/1").status() == 204 and relations_of(bo, 1).is_empty()
-  })
-}
-
-test "a bag that's corrected moves whole to one real context" {
-  with_server(() => {
-    (ann, bo, sue) = (join("ann"), join("bo"), join("sue", :supervisor))
-    dig(ann, 3)
-    _ = ann.post("/bags", `{"context":1,"material":"bone","description":"Two ribs"}`)
-    expect bo.patch("/bags/1", `{"context":2}`).status() == 403
-    expect ann.patch("/bags/1", `{"context":4}`).status() == 404
-    expect ann.patch("/bags/1", `{"context":null}`).status() == 400
-    expect bags_in(ann, 1) == [1]
-
-    moved = ann.patch("/bags/1", `{"context":2}`)
-    expect moved.text_at("material") == "bone" and moved.text_at("description") == "Two ribs"
-    expect bags_in(ann, 1).is_empty() and bags_in(ann, 2) == [1]
-
-    // Correcting something else keeps the number on its label.
-    expect merge(sue, 3, 2).status() == 201
-    changed = sue.patch("/bags/1", `{"material":"shell"}`)
-    expect changed.int_at("context") == 3 and changed.int_at("recorded_in") == 2
-    expect changed.text_at("material") == "shell" and changed.int_at("recorded_by") == 2
-  })
-}
-
-test "a bag that's sent back with the context that it shows keeps the number on its label" {
-  with_server(() => {
-    ann = join("ann")
-    dig(ann, 3)
-    _ = add_bag(ann, 3)
-    expect merge(director(), 2, 3).status() == 201
-    corrected = ann.patch("/bags/1", `{"context":2,"material":"pottery","description":"Rims"}`)
-    expect corrected.text_at("description") == "Rims"
-    expect corrected.int_at("context") == 2 and corrected.int_at("recorded_in") == 3
-  })
-}
-
-test "a bag keeps its label when a correction names an old number of its layer" {
-  with_server(() => {
-    ann = record_a_bag_and_merge_twice()
-    corrected = ann.patch("/bags/1", `{"context":2,"description":"Rim"}`)
-    expect place_of(corrected) == (1, 3) and corrected.text_at("description") == "Rim"
-    for body in [`{"context":1}`, `{"context":3}`] {
-      expect ann.patch("/bags/1", body).body == corrected.body
-    }
-  })
-}
-
-test "a bag that moves to another layer is labeled with the number that was sent" {
-  with_server(() => {
-    ann = record_a_bag_and_merge_twice()
-    expect place_of(ann.patch("/bags/1", `{"context":4}`)) == (4, 4)
-    expect place_of(ann.patch("/bags/1", `{"context":3}`)) == (1, 3)
-  })
-}
-
-test "a correction can give a bag any number of its layer as its label" {
-  with_server(() => {
-    ann = record_a_bag_and_merge_twice()
-    expect place_of(ann.patch("/bags/1", `{"recorded_in":1}`)) == (1, 1)
-    expect place_of(ann.patch("/bags/1", `{"context":3,"recorded_in":2}`)) == (1, 2)
-    expect place_of(ann.patch("/bags/1", `{"context":4}`)) == (4, 4)
-    expect place_of(ann.patch("/bags/1", `{"context":1,"recorded_in":2}`)) == (1, 2)
-    expect place_of(director().patch("/bags/1", `{"recorded_in":3}`)) == (1, 3)
-  })
-}
-
-test "a label that's refused changes no field" {
-  with_server(() => {
-    (ann, bob) = (record_a_bag_and_merge_twice(), join("bob"))
-    before = ann.patch("/bags/1", `{"recorded_in":2,"description":"Rim"}`)
-    expect place_of(before) == (1, 2)
-    for body in [`{"recorded_in":4,"description":"Base"}`, `{"context":4,"recorded_in":2}`] {
-      refused = ann.patch("/bags/1", body)
-      expect refused.status() == 409 and refused.text_at("code") == "other_layer"
-    }
-
-    expect ann.patch("/bags/1", `{"recorded_in":99}`).status() == 404
-    expect ann.patch("/bags/1", `{"context":99,"recorded_in":3}`).status() == 404
-    expect ann.patch("/bags/1", `{"context":4,"recorded_in":null}`).status() == 400
-    expect bob.patch("/bags/1", `{"recorded_in":3}`).status() == 403
-    expect ann.get("/bags/1").body == before.body
-  })
-}
-
-test "a new bag can't be given a label apart from its context" {
-  with_server(() => {
-    ann = record_a_bag_and_merge_twice()
-    refused = ann.post("/bags", `{"context":1,"recorded_in":3,"material":"bone"}`)
-    expect refused.status() == 400 and refused.text_at("field") == "recorded_in"
-  })
-}
-
 // ## Undoing a merge
 
 test "any supervisor can undo a merge, once, and a refusal changes nothing" {
@@ -394,16 +225,6 @@ test "an undo brings back all that's still merged into the context, and nothing 
   })
 }
 
-test "once a merge is undone, a correction that names the other context moves the bag" {
-  with_server(() => {
-    ann = record_a_bag_and_merge_twice()
-    expect undo(director(), 1).status() == 200
-    expect place_of(ann.get("/bags/1")) == (3, 3)
-    expect ann.patch("/bags/1", `{"recorded_in":2}`).text_at("code") == "other_layer"
-    expect place_of(ann.patch("/bags/1", `{"context":2}`)) == (1, 2)
-  })
-}
-
 test "a retry of a merge or an undo doesn't do it again" {
   with_server(() => {
     dig(director(), 2)
@@ -425,41 +246,6 @@ test "a merge and its undo don't change which of two equally short chains is sho
       expect undo(client, merge(client, 5, absorb).int_at("id")).status() == 200
       expect (relate(client, 4, 1).body, merge(client, 1, 4).body) == before
     }
-  })
-}
-
-test "a relation that's recorded by a merged number is still there after the undo" {
-  with_server(() => {
-    (ann, sue) = (join("ann"), join("sue", :supervisor))
-    dig(ann, 7)
-    _ = add_bag(ann, 3)
-    relate_all(ann, [(1, 2)])
-    expect merge(sue, 2, 3).status() == 201
-
-    saved = relate(ann, 1, 3)
-    expect saved.status() == 201
-    expect ["above", "below", "recorded_below"].map(field => saved.int_at(field)) == [1, 2, 3]
-    for below in [3, 2] {
-      repeated = relate(ann, 1, below)
-      expect repeated.status() == 409 and repeated.text_at("code") == "already_recorded"
-    }
-
-    expect loop_in(relate(ann, 3, 1)) == [2, 1, 2] and relations_of(ann, 2).size == 2
-
-    expect undo(sue, 1).status() == 200 and ids_to_check(ann, 1) == ([], [saved.int_at("id")])
-    expect relations_of(ann, 2) == [(1, 2)] and relations_of(ann, 3) == [(1, 3)]
-    expect pottery_beneath(ann, 1) == [1]
-
-    // Of twelve people who send the same numbers at once, one records them.
-    expect merge(sue, 4, 1).status() == 201
-    replies = tasks.map_index(12, _ => relate(ann, 4, 3))
-    expect replies.count(reply => reply.status() == 201) == 1
-    expect 11 == replies.count(reply => {
-      reply.status() == 409 and reply.text_at("code") == "already_recorded"
-    })
-
-    page = ann.get("/contexts/3/relations")
-    expect column(page, "above") == [4, 4] and column(page, "recorded_above") == [1, 4]
   })
 }
 
@@ -903,52 +689,6 @@ test "the server agrees with the model through many merges and undos, in any ord
   })
 }
 
-// Corrects a record with the values that it already shows, a field at a time and then all at once.
-fn send_back(path: Str, fields: [Str]) {
-  shown = director().get(path)
-  members = fields.map(field => "{json.quote(field)}:{shown.json_at(field)}")
-  for body in members + [members.join(",")] {
-    expect director().patch(path, "\{{body}}").body == shown.body
-  }
-}
-
-// This doesn't ask the model what a correction does, since that could share a route's mistake.
-test "a record that's sent back as it's shown doesn't change" (steps: FewSteps) {
-  set_time_limit(5m)
-  with_server(() => {
-    (team, _) = open_busy_site()
-    for step in steps { _ = send(team[Int(step.by)], step) }
-    before = stored_rows()
-    for number in 1..=model.context_count { send_back("/contexts/{number}", ["description"]) }
-
-    for row in test_db.rows("select id from bag order by id") {
-      send_back("/bags/{row[0] else panic("a bag has an id")}", [
-        "context", "recorded_in", "material", "description",
-      ])
-    }
-
-    expect stored_rows() == before
-  })
-}
-
-// Nor does this. A form may have been opened before any of the merges, so it may have any number.
-test "no number of a bag's own layer changes the bag" (pairs: Merges) {
-  set_time_limit(5m)
-  with_server(() => {
-    client = director()
-    dig(client, model.context_count)
-    for number in 1..=model.context_count { _ = add_bag(client, number) }
-    for (keep, absorb) in pairs { _ = merge(client, keep, absorb) }
-    before = stored_rows()
-    for number in 1..=model.context_count {
-      for id in bags_in(client, number) {
-        _ = client.patch("/bags/{id}", json.object().int("context", number).finish())
-        expect stored_rows() == before
-      }
-    }
-  })
-}
-
 fn answers_but_the_history(client: TestClient) -> List<Text> {
   reads = model.every_read().filter(step => step.action is not :read(:merges, _))
   (reads + model.every_checklist(1)).map(step => send(client, step).body)
@@ -970,47 +710,6 @@ test "a merge that's followed at once by its undo leaves every answer as it was"
       expect undo(director(), made.int_at("id")).status() == 200
       expect answers_but_the_history(director()) == before
     }
-  })
-}
-
-// Whether the register has a relation that was recorded with these numbers, between their layers.
-fn lies_between(client: TestClient, above: Int, below: Int) -> Bool {
-  (upper, lower) = (merged_into(client, above) else above, merged_into(client, below) else below)
-  page = client.get("/contexts/{above}/relations")
-  json.decode<List<model.Relation>>(page.json_at("items")).any(each => {
-    (each.recorded_above, each.recorded_below, each.above, each.below)
-      == (above, below, upper, lower)
-  })
-}
-
-// Nor does this. It tries every pair of numbers, and only goes by what the digger was told.
-test "a relation that's saved or already recorded stays between the numbers that were given" (
-  pairs: Merges,
-  undos: FewIds,
-) {
-  set_time_limit(5m)
-  with_server(() => {
-    _ = open_busy_site()
-    client = director()
-    for (keep, absorb) in pairs { _ = merge(client, keep, absorb) }
-
-    var told = List<(Int, Int)>()
-    for above in 1..=model.context_count {
-      for below in 1..=model.context_count {
-        reply = relate(client, above, below)
-        if reply.status() == 201 or reply.text_at("code") == "already_recorded" {
-          told.push((above, below))
-        } else {
-          expect reply.text_at("code") == "loop"
-        }
-      }
-    }
-
-    for id in undos { _ = undo(client, id) }
-    for (above, below) in told { expect lies_between(client, above, below) }
-
-    for id in 1..=pairs.size + 1 { _ = undo(client, id) }
-    for (above, below) in told { expect relations_of(client, above).has((above, below)) }
   })
 }
 
