@@ -1,4 +1,4 @@
-// A plain model of the register, which main.tests compares the server with. It's written from
+// A plain model of the register, which the tests compare the server with. It's written from
 // SPEC.md, NOTES.md and README.md, and shares no code with the server. It makes each change on a
 // copy, and then looks for a loop by brute force.
 import json { Json }
