@@ -5,47 +5,43 @@ import server/db
 import server/scenarios { Reply, TestClient }
 import server/test_db
 import ../main { with_server }
-import ../model { Exchange, Model, Person, Step }
+import ../model { Exchange, Person, Step }
 import ./calls {
-  add_bag, column, dig, director, join, keyed, loop_in, merge, relate, relate_all, relations_of,
+  column, dig, director, join, keyed, loop_in, merge, relate, relate_all, relations_of,
 }
 import ./other_program { merging, relating }
 import ./steps { exchange, follow, open_busy_site, outcome_of, send }
 
 with main
 
-// Runs the calls side by side, each time in another order and with another fault. A call may be cut
-// off, so it then runs them again, as their clients would. Returns those last statuses.
-fn race(count: Size, call: concurrent fn(Int, Str) -> Reply) -> List<Int> {
-  _ = simulate(() => tasks.map_index(count, i => call(i, "key {i}")))
-  List.filled_by(count, i => call(i, "key {i}").status())
+// Sends the steps side by side, each time in another order and with another fault. A call may be
+// cut off, so it then sends each again with its key, as its client would. Returns those replies.
+// `team` has a client for each Person that takes a step, in their order.
+fn race_under_faults(team: [TestClient], steps: [Step]) -> List<Reply> {
+  clients = List.filled_by(steps.size, i => keyed(team[Int(steps[i].by)], "key {i}"))
+  _ = simulate(() => tasks.map_index(steps.size, i => send(clients[i], steps[i])))
+  List.filled_by(steps.size, i => send(clients[i], steps[i]))
 }
 
-fn expect_one_at_a_time(team: [TestClient], before: Model, racing: [Exchange]) {
-  after = model.every_read().map(step => exchange(team, step))
-  expect before.explains(racing, after)
-}
+type Race = in_any_order | under_faults
 
-// As in `race`, each step is sent under faults, and then again with the same key.
-fn race_under_faults(steps: [Step]) {
+// Races the steps on the busy site. The replies and the register have to be as if one went first.
+fn expect_one_at_a_time(race: Race, steps: [Step]) {
   with_server(() => {
     (team, register) = open_busy_site()
-    clients = List.filled_by(steps.size, i => keyed(team[Int(steps[i].by)], "key {i}"))
-    _ = simulate(() => tasks.map_index(steps.size, i => send(clients[i], steps[i])))
-    racing = List.filled_by(steps.size, i => Exchange {
-      step: steps[i],
-      outcome: outcome_of(steps[i].action, send(clients[i], steps[i])),
-    })
+    racing = match race {
+      :in_any_order => simulate(only: [], () => tasks.map(steps, step => exchange(team, step)))
+      :under_faults => {
+        replies = race_under_faults(team, steps)
+        List.filled_by(steps.size, i => Exchange {
+          step: steps[i],
+          outcome: outcome_of(steps[i].action, replies[i]),
+        })
+      }
+    }
 
-    expect_one_at_a_time(team, register, racing)
-  })
-}
-
-fn race_in_any_order(steps: [Step]) {
-  with_server(() => {
-    (team, register) = open_busy_site()
-    racing = simulate(only: [], () => tasks.map(steps, step => exchange(team, step)))
-    expect_one_at_a_time(team, register, racing)
+    after = model.every_read().map(step => exchange(team, step))
+    expect register.explains(racing, after)
   })
 }
 
@@ -79,7 +75,7 @@ test "any two ordinary saves happen one at a time" {
   set_time_limit(5m)
   first = each(0..ordinary_saves.size)
   actions = [ordinary_saves[first], ordinary_saves[each(first..ordinary_saves.size)]]
-  race_in_any_order(actions.map(action => Step { by: :director, action }))
+  expect_one_at_a_time(:in_any_order, actions.map(action => Step { by: :director, action }))
 }
 
 // ## Sheets
@@ -98,7 +94,7 @@ const rivals_of_a_sheet: List<model.Action> = [
 
 test "a sheet and anything that touches its neighbors happen one at a time" {
   set_time_limit(5m)
-  race_in_any_order([
+  expect_one_at_a_time(:in_any_order, [
     Step { by: :bo, action: :enter_sheet([2], [3, 6]) },
     Step { by: :director, action: each(rivals_of_a_sheet) },
   ])
@@ -106,7 +102,7 @@ test "a sheet and anything that touches its neighbors happen one at a time" {
 
 test "of two sheets that would make a loop between them, one is saved whole and the other not at all" {
   set_time_limit(5m)
-  race_under_faults([
+  expect_one_at_a_time(:under_faults, [
     Step { by: :ann, action: :enter_sheet([2], [3, 5]) },
     Step { by: :bo, action: :enter_sheet([4], [5, 1]) },
   ])
@@ -152,7 +148,7 @@ const rivals_of_a_merge: List<model.Action> = [
 
 test "a merge and anything that touches its contexts happen one at a time" {
   set_time_limit(5m)
-  race_in_any_order([
+  expect_one_at_a_time(:in_any_order, [
     Step { by: :sue, action: :merge(1, 3) },
     Step { by: :director, action: each(rivals_of_a_merge) },
   ])
@@ -164,10 +160,12 @@ test "a merge and a relation that would make a loop between them aren't both sav
     ann = join("ann")
     dig(ann, 4)
     relate_all(ann, [(1, 2), (3, 4)])
-    statuses = race(2, (i, key) => {
-      if i == 0 { merge(keyed(director(), key), 1, 4) } else { relate(keyed(ann, key), 2, 3) }
-    })
+    replies = race_under_faults(
+      [director(), ann],
+      [Step { by: :director, action: :merge(1, 4) }, Step { by: :ann, action: :relate(2, 3) }],
+    )
 
+    statuses = replies.map(reply => reply.status())
     expect statuses.sorted() == [201, 409]
     expect (ann.get("/contexts/4").json_at("merged_into") == "1") == (statuses[0] == 201)
     expect relations_of(ann, 2).has((2, 3)) == (statuses[1] == 201)
@@ -187,7 +185,7 @@ test "two merges that would make a loop between them aren't both saved" {
 
 test "two merges that absorb the same context leave one layer" {
   set_time_limit(5m)
-  race_under_faults([
+  expect_one_at_a_time(:under_faults, [
     Step { by: :sue, action: :merge(1, 3) },
     Step { by: :director, action: :merge(5, 3) },
   ])
@@ -198,13 +196,16 @@ test "what's recorded during a merge ends up in the context that's kept" {
   with_server(() => {
     ann = join("ann")
     dig(ann, 3)
-    statuses = race(3, (i, key) => match i {
-      0 => merge(keyed(director(), key), 1, 2)
-      1 => add_bag(keyed(ann, key), 2)
-      else => relate(keyed(ann, key), 2, 3)
-    })
+    replies = race_under_faults(
+      [director(), ann],
+      [
+        Step { by: :director, action: :merge(1, 2) },
+        Step { by: :ann, action: :add_bag(2, :pottery) },
+        Step { by: :ann, action: :relate(2, 3) },
+      ],
+    )
 
-    expect statuses == [201, 201, 201]
+    expect replies.map(reply => reply.status()) == [201, 201, 201]
     expect column(ann.get("/contexts/1/bags"), "context") == [1]
     expect relations_of(ann, 1) == [(1, 3)]
   })
@@ -212,7 +213,7 @@ test "what's recorded during a merge ends up in the context that's kept" {
 
 test "a bag that's moved into a context as it's merged away ends up in the one that's kept" {
   set_time_limit(5m)
-  race_under_faults([
+  expect_one_at_a_time(:under_faults, [
     Step { by: :sue, action: :merge(1, 3) },
     Step { by: :ann, action: :move_bag(5, 6) },
   ])
@@ -220,7 +221,7 @@ test "a bag that's moved into a context as it's merged away ends up in the one t
 
 test "a relation that's withdrawn during a merge stays withdrawn" {
   set_time_limit(5m)
-  race_under_faults([
+  expect_one_at_a_time(:under_faults, [
     Step { by: :sue, action: :merge(1, 3) },
     Step { by: :ann, action: :withdraw(2) },
   ])
@@ -255,7 +256,7 @@ const rivals_of_an_undo: List<model.Action> = [
 
 test "an undo and anything that touches its contexts happen one at a time" {
   set_time_limit(5m)
-  race_in_any_order([
+  expect_one_at_a_time(:in_any_order, [
     Step { by: :sue, action: :undo(1) },
     Step { by: :director, action: each(rivals_of_an_undo) },
   ])
@@ -263,7 +264,7 @@ test "an undo and anything that touches its contexts happen one at a time" {
 
 test "a bag that's recorded during an undo goes with its label" {
   set_time_limit(5m)
-  race_under_faults([
+  expect_one_at_a_time(:under_faults, [
     Step { by: :sue, action: :undo(1) },
     Step { by: :ann, action: :add_bag(6, :bone) },
   ])
