@@ -1,4 +1,49 @@
 // The tables, and the rules that the database keeps whichever route or program writes to them.
+//
+// The steps below are a history, in which some rules come and go. This is what's in force today:
+// each table, with its rules and triggers. A test compares those names with the database's.
+//
+// account: The team. There's one director, who has no stored token.
+//   account_is_never_deleted
+//   account_keeps_its_role
+//
+// trench: Each has a name of its own.
+//   trench_is_never_deleted
+//
+// context: `current_number` is its layer, which is `merged_into` if it's been merged away.
+//   context_is_never_deleted
+//   context_keeps_its_origin            Its number, trench, maker and time don't change.
+//   new_context_is_not_merged
+//   context_follows_standing_merges     Its layer is the one that they lead to.
+//   renumbering_takes_both_locks        This is a trigger, which turns.stet explains.
+//
+// bag: A key keeps `context` the layer of its label, `recorded_in`. Its material is a known one.
+//   bag_is_never_deleted
+//   bag_keeps_its_origin                Its id, maker and time don't change.
+//
+// relation: Keys keep `above` and `below` the layers of `recorded_above` and `recorded_below`.
+//   relation_keeps_its_origin           Its id, maker and time don't change.
+//   relation_keeps_its_ends             Nor do the numbers that it was recorded with.
+//   relation_makes_no_loop              A new one's lower end isn't beneath itself.
+//   sheet_makes_no_loop                 Its `sheet` isn't. If that's an end, it's the only check.
+//   carried_upper_end_makes_no_loop     An end that's renumbered isn't beneath itself.
+//   carried_lower_end_makes_no_loop
+//
+// context_merge: The history. Only one merge that stands absorbs a context, and an undo is whole.
+//   merge_is_never_deleted
+//   merge_is_by_a_supervisor
+//   merge_in_the_history_was_made
+//   new_merge_stands_and_keeps_a_layer  It isn't undone yet, and `kept` isn't an old number.
+//   merge_only_changes_by_one_undo
+//   undo_is_by_a_supervisor
+//   undo_in_the_history_was_made
+//
+// `relation.sheet` is only there for speed, and no route reads it. A sheet's relations all have its
+// new context there, so one walk down from that checks them all for a loop. Any other has null, and
+// takes a walk of its own. No value of it lets a loop through.
+//
+// turns.stet also calls the function `retry_if_a_rule_is_broken`. The library has its own tables,
+// for idempotency keys, steps and rules.
 import server/db
 import server/db_rules
 import server/idempotency_sql
@@ -6,9 +51,12 @@ import server/idempotency_sql
 pub type Migrations {}
 
 // At startup the server runs any of these that it hasn't run before. To change a table, add a step
-// at the end, and never edit one that has run.
+// at the end, and bring the summary above up to date. Never edit or move a step that has run.
+// `ignorable` marks one that an older build can serve beside without knowing of it.
 pub Migrations is db.Schema {
   steps = [
+    // ## The first release
+    //
     // Another app has another id, so neither starts on the other's database.
     db.app_id("043291b623b406c4"),
     idempotency_sql.create_table,
@@ -88,6 +136,7 @@ pub Migrations is db.Schema {
         alter table relation alter column above set (n_distinct = -0.5)
         """,
     ),
+    // Dropped. `relation_makes_no_loop` and `sheet_makes_no_loop` do its job now.
     db_rules.on_insert(
       "new_relation_makes_no_loop",
       "relation",
@@ -100,12 +149,13 @@ pub Migrations is db.Schema {
           select 1 from beneath where beneath.number = new.above)
         """,
     ),
-    // So only a new relation or a merge could make a loop.
+    // A relation can't be pointed elsewhere, so only a new one or a merge could make a loop.
     db_rules.on_update(
       "relation_keeps_its_ends",
       "relation",
       "new.recorded_above = old.recorded_above and new.recorded_below = old.recorded_below",
     ),
+    // `add_undo_to_merge` adds three columns, and lets a context be absorbed again after an undo.
     db.step(
       "create_merge",
       """
@@ -118,6 +168,7 @@ pub Migrations is db.Schema {
           merged_at timestamptz not null default now())
         """,
     ),
+    // Dropped. `carried_upper_end_makes_no_loop` and its twin for the lower end do its job now.
     db_rules.on_update(
       "merge_makes_no_loop",
       "context",
@@ -131,6 +182,7 @@ pub Migrations is db.Schema {
           select 1 from beneath where beneath.number = new.current_number)
         """,
     ),
+    // Dropped. `context_follows_standing_merges` does its job now.
     db_rules.on_update(
       "merge_is_in_the_history",
       "context",
@@ -147,7 +199,7 @@ pub Migrations is db.Schema {
         exists (select 1 from account where id = new.merged_by and role in ('supervisor', 'director'))
         """,
     ),
-    // The steps from here on only refuse what no build ever wrote, so an older one may ignore them.
+    // ## What no program may delete or rewrite
     //
     // Only a relation may be deleted. The foreign keys alone would let go of any row that nothing
     // refers to, such as a bag.
@@ -156,8 +208,9 @@ pub Migrations is db.Schema {
     db_rules.on_delete("context_is_never_deleted", "context", "false").ignorable(),
     db_rules.on_delete("bag_is_never_deleted", "bag", "false").ignorable(),
     db_rules.on_delete("merge_is_never_deleted", "context_merge", "false").ignorable(),
-    // With `merge_is_in_the_history`, these make the history a true and full account of the merges.
+    // Dropped. `merge_only_changes_by_one_undo` does its job now.
     db_rules.on_update("merge_is_never_rewritten", "context_merge", "false").ignorable(),
+    // With `context_follows_standing_merges`, these two make the history a true and full account.
     db_rules.on_insert(
       "merge_in_the_history_was_made",
       "context_merge",
@@ -168,6 +221,7 @@ pub Migrations is db.Schema {
     ).ignorable(),
     db_rules.on_insert("new_context_is_not_merged", "context", "new.merged_into is null")
       .ignorable(),
+    // Dropped. `context_follows_standing_merges` only lets a context come back by an undo.
     db_rules.on_update(
       "merged_context_stays_merged",
       "context",
@@ -218,6 +272,8 @@ pub Migrations is db.Schema {
       "validate_bag_material_check",
       "alter table bag validate constraint bag_has_a_known_material",
     ).ignorable(),
+    // ## Merging a large layer
+    //
     // A merge finds the rows to carry over by these keys, once for each context that it renumbers.
     db.step(
       "index_bag_by_label",
@@ -231,6 +287,8 @@ pub Migrations is db.Schema {
       "index_relation_by_recorded_below",
       "create index concurrently if not exists relation_by_recorded_below on relation (recorded_below, below)",
     ),
+    // ## Undos
+    //
     // A merge stands until it's undone. Its row stays, so a context may be absorbed many times, but
     // only by one merge that stands. That index isn't a partial one, which Postgres would take for
     // tiny until it had measured the table, and scan whole at each step of a walk.
@@ -321,12 +379,11 @@ pub Migrations is db.Schema {
           alter recorded_above set (n_distinct = -0.5), alter recorded_below set (n_distinct = -0.5)
         """,
     ).ignorable(),
-    // A loop through a relation goes through both of its ends, so it's enough that either one isn't
-    // beneath itself. A sheet's relations all share its new context, so the last of them walks down
-    // from that for them all. Otherwise one sheet could hold up every other relation for 200 walks.
+    // ## Checking for loops, a sheet or a layer at a time
     //
-    // `fellow` has the others that this transaction added with the same newer end. It only looks
-    // at nearby ids, to be quick. A gap in the ids just costs another walk.
+    // Dropped. It had the last of a sheet's relations walk for them all, and guessed those from
+    // their ids and times, so an import could get a loop past it. `relation_makes_no_loop` and
+    // `sheet_makes_no_loop` do its job now.
     db_rules.on_insert(
       "new_relations_make_no_loop",
       "relation",
@@ -351,11 +408,12 @@ pub Migrations is db.Schema {
         """,
     ).ignorable(),
     db_rules.drop("new_relation_makes_no_loop").ignorable(),
-    // These take the place of the last rule. Each new relation has one of its own ends checked: its
-    // `sheet` if that's an end, and otherwise the lower one. So none relies on another's check.
+    // A loop through a relation goes through both of its ends, so it's enough that either one isn't
+    // beneath itself. Each new relation has one of its own ends checked: its `sheet` if that's an
+    // end, and otherwise the lower one. So none relies on another's check.
     //
     // A rule is checked once for all the rows that agree in the columns that it reads. The first
-    // reads only `sheet`, so a whole sheet still takes one walk.
+    // reads only `sheet`, so a sheet doesn't hold up every other relation for 200 walks.
     db.step("add_sheet_to_relation", "alter table relation add column sheet bigint").ignorable(),
     db_rules.on_insert(
       "sheet_makes_no_loop",
@@ -409,6 +467,8 @@ pub Migrations is db.Schema {
         """,
     ).ignorable(),
     db_rules.drop("merge_makes_no_loop").ignorable(),
+    // ## Taking turns
+    //
     // turns.stet explains these two. 23R01 is the error for a broken rule.
     db.step(
       "renumbering_takes_both_locks",

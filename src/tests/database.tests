@@ -367,3 +367,36 @@ test "the database takes each material that the routes do, and refuses another" 
     expect attempt("update bag set material = 'Pot'").breaks("bag_has_a_known_material")
   })
 }
+
+// ## The summary in database.stet
+
+const database_source: Str = embed "../database.stet"
+
+// Each table that it lists, with each of that table's rules and triggers.
+fn summary() -> List<(Text, Text)> {
+  var pairs = List<(Text, Text)>(), table_name = ""
+  for line in database_source.lines() {
+    comment = line.strip_prefix("//") else break
+    word = comment.words().first() else continue
+    if word.strip_suffix(":") is some(name) { table_name = name }
+    if comment.starts_with("   ") { pairs.push((table_name, word)) }
+  }
+
+  pairs
+}
+
+test "database.stet's summary lists just the tables, rules and triggers that are in force" {
+  with_server(() => {
+    // A rule has numbered triggers, on its own table and on each that it reads.
+    triggers = test_db.rows("""
+      select distinct tgrelid::regclass::text, regexp_replace(tgname, '^st_rule_|_[0-9]+$', '', 'g')
+      from pg_trigger where not tgisinternal
+      """)
+      .map(row => (row[0] else panic("it's on a table"), row[1] else panic("it has a name")))
+
+    listed = summary()
+    expect Set.of(listed.map(pair => copy pair.0)) == Set.of(triggers.map(pair => copy pair.0))
+    expect Set.of(listed.map(pair => copy pair.1)) == Set.of(triggers.map(pair => copy pair.1))
+    expect Set.of(triggers).has_all(Set.of(listed))
+  })
+}
