@@ -48,19 +48,19 @@ pub data Bag is Json, Row {
   recorded_at: Moment,
 }
 
-data Label is Json { context: Int, material: Material, description: Description = "" }
+data NewBag is Json { context: Int, material: Material, description: Description = "" }
 
-fn add_bag(member: Member, edit tx: Tx, label: Label) -> Created<Bag> {
+fn add_bag(member: Member, edit tx: Tx, new: NewBag) -> Created<Bag> {
   // No merge or undo comes between looking up a layer and saving the bag.
   claim before contexts.current_number(_, _, _) { turns.hold_layers called }
 
   turns.hold_layers(edit tx)
-  context = contexts.current_number(member, edit tx, label.context)
+  context = contexts.current_number(member, edit tx, new.context)
   Created(row.required(tx.execute_one<Bag>("""
     insert into {access.bags_to_write(member)}
       (context, recorded_in, material, description, recorded_by)
     values (
-      {context}, {label.context}, {label.material}, {label.description},
+      {context}, {new.context}, {new.material}, {new.description},
       {access.account_id(member)})
     returning *
     """)))
@@ -68,9 +68,14 @@ fn add_bag(member: Member, edit tx: Tx, label: Label) -> Created<Bag> {
 
 fn show_bag(member: Member, id: Int) -> Bag { error.found(db.find<Bag>(access.bags(member), id)) }
 
-// The last two are none unless the request gives them. A stored description may be over the limit,
-// and a `recorded_in` that's given outranks a move.
-data Correction { context: Int, material: Material, description: Description?, recorded_in: Int? }
+// Each field is none unless the request gives it.
+data Correction {
+  context: Int? = none,
+  material: Material? = none,
+  description: Description? = none,
+  recorded_in: Int? = none,
+}
+
 Correction is Json { null_is_none = false }
 
 fn correct_bag(member: Member, edit tx: Tx, id: Int, patch: http.Patch<Correction>) -> Bag {
@@ -80,20 +85,24 @@ fn correct_bag(member: Member, edit tx: Tx, id: Int, patch: http.Patch<Correctio
   turns.hold_layers(edit tx)
   bag = error.found(tx.find_for_update<Bag>(access.bags_to_write(member), id))
   access.check_may_correct(member, bag.recorded_by)
-  correction = patch.applied_to(Correction {
-    context: bag.context,
-    material: bag.material,
-    description: none,
-    recorded_in: none,
-  })
-
+  correction = read_correction(patch, bag)
   Place { context, recorded_in } = place(member, edit tx, bag, correction)
   row.required(tx.execute_one<Bag>("""
     update {access.bags_to_write(member)}
-    set context = {context}, recorded_in = {recorded_in}, material = {correction.material},
+    set context = {context}, recorded_in = {recorded_in},
+      material = coalesce({correction.material}, material),
       description = coalesce({correction.description}, description)
     where id = {id} returning *
     """))
+}
+
+fn read_correction(patch: http.Patch<Correction>, bag: Bag) -> Correction {
+  patch.applied_to(Correction {}) catch e {
+    // A refusal names a bad `context` or `material` before any other field. A patch checks those
+    // that it starts with first.
+    _ = patch.applied_to(Correction { context: bag.context, material: bag.material })
+    fail e
+  }
 }
 
 data Place { context: Int, recorded_in: Int }
@@ -107,7 +116,7 @@ fn place(member: Member, edit tx: Tx, bag: Bag, correction: Correction) -> Place
 
   // Only `context` moves a bag.
   claim if succeeds {
-    contexts.current_number(number: correction.context) returned result.context
+    contexts.current_number(number: correction.context else bag.context) returned result.context
   }
 
   // A label that's given is the one that's used, and it's a number of that same layer.
@@ -115,7 +124,8 @@ fn place(member: Member, edit tx: Tx, bag: Bag, correction: Correction) -> Place
     result.recorded_in == given and contexts.current_number(number: given) returned result.context
   }
 
-  layer = contexts.current_number(member, edit tx, correction.context)
+  number = correction.context else bag.context
+  layer = contexts.current_number(member, edit tx, number)
   if correction.recorded_in is some(label) {
     if contexts.current_number(member, edit tx, label) != layer {
       fail error.conflict("context {label} isn't part of context {layer}", code: "other_layer")
@@ -125,7 +135,7 @@ fn place(member: Member, edit tx: Tx, bag: Bag, correction: Correction) -> Place
   }
 
   // A client may send back a number that it was shown before a merge, so this compares layers.
-  recorded_in = if layer == bag.context { bag.recorded_in } else { correction.context }
+  recorded_in = if layer == bag.context { bag.recorded_in } else { number }
   Place { context: layer, recorded_in }
 }
 

@@ -6,7 +6,7 @@ import ../main { with_server }
 import ../model
 import ./calls {
   add_bag, bags_in, column, dig, director, join, merge, place_of, record_a_bag_and_merge_twice,
-  stored_rows, undo,
+  refused_field, stored_rows, undo,
 }
 import ./steps { FewSteps, Merges, open_busy_site, send }
 
@@ -140,6 +140,19 @@ test "a label that's refused changes no field" {
     expect ann.patch("/bags/1", `{"context":4,"recorded_in":null}`).status() == 400
     expect bob.patch("/bags/1", `{"recorded_in":3}`).status() == 403
     expect ann.get("/bags/1").body == before.body
+  })
+}
+
+test "of a correction's bad fields, the refusal names `context` first, and then `material`" {
+  with_server(() => {
+    ann = record_a_bag_and_merge_twice()
+    for (body, field) in [
+      (`{"description":null,"material":"Pot","context":null}`, "context"),
+      (`{"recorded_in":null,"description":null,"material":null}`, "material"),
+      (`{"recorded_in":null,"description":null}`, "recorded_in"),
+    ] {
+      expect refused_field(ann.patch("/bags/1", body)) == field
+    }
   })
 }
 
