@@ -30,7 +30,8 @@ pub data Record is Json, Row {
   recorded_at: Moment,
 }
 
-data NewRelation is Json, Row { above: Int, below: Int }
+// A request may give any number of each layer, current or old.
+data NewRelation is Json { above: Int, below: Int }
 
 fn add_relation(member: Member, edit tx: Tx, new: NewRelation) -> Created<Record> {
   // It takes its turn before it looks anything up.
@@ -61,7 +62,8 @@ fn add_relation(member: Member, edit tx: Tx, new: NewRelation) -> Created<Record
     below: contexts.current_number(member, edit tx, new.below),
   }
 
-  if is_recorded(member, edit tx, relation, recorded_as: new) {
+  recorded_as = Relation { above: new.above, below: new.below }
+  if is_recorded(member, edit tx, relation, recorded_as) {
     fail error.conflict("that relation is already recorded", code: "already_recorded")
   }
 
@@ -70,20 +72,13 @@ fn add_relation(member: Member, edit tx: Tx, new: NewRelation) -> Created<Record
     fail loops.refusal("that would put context {relation.above} above itself", chain)
   }
 
-  record = save(member, edit tx, relation, recorded_as: new)
+  record = save(member, edit tx, relation, recorded_as)
   turns.retry_if_overtaken(edit tx)
   Created(record)
 }
 
-fn save(member: Member, edit tx: Tx, relation: Relation, recorded_as: NewRelation) -> Record {
-  row.required(tx.execute_one<Record>("""
-    insert into {access.relations_to_write(member)}
-      (above, below, recorded_above, recorded_below, recorded_by)
-    values (
-      {relation.above}, {relation.below}, {recorded_as.above}, {recorded_as.below},
-      {access.account_id(member)})
-    returning *
-    """))
+fn save(member: Member, edit tx: Tx, relation: Relation, recorded_as: Relation) -> Record {
+  row.required(tx.execute_one<Record>(insertion(member, relation, recorded_as, sheet: none)))
 }
 
 // Relates a new context to each of its neighbors in turn, the upper ones first. Two numbers of one
@@ -97,24 +92,41 @@ pub fn save_sheet(
 ) {
   recorded = recorded_as.relations_with(context)
   for at, relation in neighbors.relations_with(context) {
-    tx.execute("""
-      insert into {access.relations_to_write(member)}
-        (above, below, recorded_above, recorded_below, recorded_by, sheet)
-      values (
-        {relation.above}, {relation.below}, {recorded[at].above}, {recorded[at].below},
-        {access.account_id(member)}, {context})
-      """)
+    // `execute` doesn't wait for an answer, so all of these go to the database together.
+    tx.execute(insertion(member, relation, recorded[at], sheet: context))
   }
 }
 
+// `relation` is between two layers, and `recorded_as` has the numbers that were given for them.
+// database.stet says what `sheet` is for.
+fn insertion<R: Row>(
+  member: Member,
+  relation: Relation,
+  recorded_as: Relation,
+  sheet: Int?,
+) -> sql.Statement<R> {
+  """
+    insert into {access.relations_to_write(member)}
+      (above, below, recorded_above, recorded_below, recorded_by, sheet)
+    values (
+      {relation.above}, {relation.below}, {recorded_as.above}, {recorded_as.below},
+      {access.account_id(member)}, {sheet})
+    returning *
+    """
+}
+
+data RecordedNumbers is Row { recorded_above: Int, recorded_below: Int }
+
 // A record with other numbers of the same layers doesn't count, since an undo may part them.
-fn is_recorded(member: Member, edit tx: Tx, relation: Relation, recorded_as: NewRelation) -> Bool {
-  between_the_layers = tx.all<NewRelation>("""
-    select recorded_above as above, recorded_below as below from {access.relations(member)}
+fn is_recorded(member: Member, edit tx: Tx, relation: Relation, recorded_as: Relation) -> Bool {
+  between_the_layers = tx.all<RecordedNumbers>("""
+    select recorded_above, recorded_below from {access.relations(member)}
     where above = {relation.above} and below = {relation.below}
     """)
 
-  between_the_layers.has(recorded_as)
+  between_the_layers.any(
+    other => other.recorded_above == recorded_as.above and other.recorded_below == recorded_as.below
+  )
 }
 
 // This is how a wrong relation is taken out of a loop's chain.
