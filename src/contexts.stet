@@ -91,34 +91,40 @@ fn add_context(member: Member, edit tx: Tx, sheet: Sheet) -> Created<Context> {
   }
 
   trenches.must_exist(member, edit tx, sheet.trench)
-  if not sheet.lies_below.is_empty() or not sheet.lies_above.is_empty() {
-    turns.hold_matrix(edit tx)
-  }
+  recorded_as = Neighbors { uppers: sheet.lies_below, lowers: sheet.lies_above }
+  neighbors = find_neighbors(member, edit tx, recorded_as)
+  could_loop = neighbors.sides() == :both
+  if could_loop { must_make_no_loop(member, edit tx, neighbors) }
 
-  neighbors = Neighbors {
-    uppers: current_numbers(member, edit tx, sheet.lies_below),
-    lowers: current_numbers(member, edit tx, sheet.lies_above),
-  }
+  context = save(member, edit tx, sheet)
+  relations.save_sheet(member, edit tx, context.number.value, neighbors, recorded_as)
+  if could_loop { turns.retry_if_overtaken(edit tx) }
+  Created(context)
+}
 
-  // A loop would have to go through a neighbor on each side.
-  could_loop = not neighbors.uppers.is_empty() and not neighbors.lowers.is_empty()
-  if could_loop {
-    lower = relations.down_from(member, edit tx, neighbors.lowers)
-    if matrix.loop_from_inserting(lower, neighbors) is some(chain) {
-      fail loops.refusal("that would put the new context above itself", chain)
-    }
+// Returns the layers that a sheet's numbers stand for, and holds the matrix so that they stay so.
+// A context with no neighbors needn't wait for that.
+fn find_neighbors(member: Member, edit tx: Tx, numbers: Neighbors) -> Neighbors {
+  if numbers.sides() != :neither { turns.hold_matrix(edit tx) }
+  Neighbors {
+    uppers: current_numbers(member, edit tx, numbers.uppers),
+    lowers: current_numbers(member, edit tx, numbers.lowers),
   }
+}
 
-  context = row.required(tx.execute_one<Context>("""
+fn must_make_no_loop(member: Member, edit tx: Tx, neighbors: Neighbors) {
+  lower = relations.down_from(member, edit tx, neighbors.lowers)
+  if matrix.loop_from_inserting(lower, neighbors) is some(chain) {
+    fail loops.refusal("that would put the new context above itself", chain)
+  }
+}
+
+fn save(member: Member, edit tx: Tx, sheet: Sheet) -> Context {
+  row.required(tx.execute_one<Context>("""
     insert into {access.contexts_to_write(member)} (trench, description, recorded_by)
     values ({sheet.trench}, {sheet.description}, {access.account_id(member)})
     returning *
     """))
-
-  recorded_as = Neighbors { uppers: sheet.lies_below, lowers: sheet.lies_above }
-  relations.save_sheet(member, edit tx, context.number.value, neighbors, recorded_as)
-  if could_loop { turns.retry_if_overtaken(edit tx) }
-  Created(context)
 }
 
 data Correction is Json { description: Description }

@@ -10,6 +10,17 @@ pub data Relation is Row { above: Int, below: Int }
 // The contexts that lie directly above a new one, and those that lie directly below it.
 pub data Neighbors { uppers: List<Int>, lowers: List<Int> }
 
+// Which of a new context's sides have any neighbors. A loop would have to go through both.
+pub type Sides = neither | one | both
+
+pub fn Neighbors.sides(self) -> Sides {
+  match (@uppers.is_empty(), @lowers.is_empty()) {
+    (true, true) => :neither
+    (false, false) => :both
+    else => :one
+  }
+}
+
 // The relations that put `context` between them, the upper ones first.
 pub fn Neighbors.relations_with(self, context: Int) -> List<Relation> {
   claim result == inserted([], context, self)
