@@ -17,30 +17,25 @@ import ./bags
 import ./contexts
 import ./database
 import ./loops
-import ./matrix { has_loop, is_safe_to_insert, is_safe_to_merge, is_safe_to_relate, merged }
+import ./matrix { is_safe_to_insert, is_safe_to_merge, is_safe_to_relate }
 import ./merges
 import ./relations
 import ./to_check
 import ./trenches
 import ./turns
 
-// A relation is only saved if it makes no loop among the relations that the same transaction has
-// read from its lower end down, and so none in the whole site.
+// A relation is only saved if the relations that the same transaction has read from its lower end
+// down show that it makes no loop in the whole site.
 claim before relations.save(_, _, relation, _) inside db.change {
   any relations.down_from(_, _, tops) returned lower {
-    tops.has(relation.below)
-      and (has_loop(lower) or not has_loop(lower + [relation]))
-      and is_safe_to_relate(lower, relation)
+    tops.has(relation.below) and is_safe_to_relate(lower, relation)
   }
 }
 
 // The same goes for a merge, and the relations from both of its contexts down.
 claim before merges.save(_, _, kept, absorbed, _) inside db.change {
   any relations.down_from(_, _, tops) returned lower {
-    tops.has(kept)
-      and tops.has(absorbed)
-      and (has_loop(lower) or not has_loop(merged(lower, kept, absorbed)))
-      and is_safe_to_merge(lower, kept, absorbed)
+    tops.has(kept) and tops.has(absorbed) and is_safe_to_merge(lower, kept, absorbed)
   }
 }
 

@@ -71,15 +71,6 @@ pub spec fn is_shortest_between(
   }
 }
 
-// Whether no chain with the same ends has fewer contexts.
-pub spec fn is_shortest(relations: [Relation], chain: [Int]) -> Bool {
-  chain.size > 0 and every other: Chain {
-    if leads_down(relations, other.contexts, chain[0], chain[chain.size - 1]) {
-      chain.size <= other.contexts.size
-    }
-  }
-}
-
 pub spec fn is_loop(relations: [Relation], chain: [Int]) -> Bool {
   chain.size > 1 and leads_down(relations, chain, chain[0], chain[0])
 }
@@ -123,7 +114,8 @@ pub spec fn has_all_from(lower: [Relation], site: [Relation], top: Int) -> Bool 
   }
 }
 
-// Whether adding `new` makes no loop in any site that `lower` could have been read from.
+// Whether adding `new` makes no loop in any site that `lower` could have been read from. One of
+// those is `lower` itself.
 pub spec fn is_safe_to_relate(lower: [Relation], new: Relation) -> Bool {
   every site: Site {
     if has_all_from(lower, site.relations, new.below) and not has_loop(site.relations) {
@@ -164,10 +156,11 @@ pub fn loop_from_relating(relations: [Relation], new: Relation) -> List<Int>? {
 
   // A refusal shows a real loop, which crosses `new` and comes back by one of the shortest ways.
   claim if result is some(chain) { is_loop(relations + [new], chain) and chain[0] == new.above }
-  claim if result is some(chain) { chain[1] == new.below and is_shortest(relations, chain[1..]) }
+  claim if result is some(chain) {
+    is_shortest_between(relations, chain[1..], [new.below], [new.above])
+  }
 
   // What's allowed never puts a context above itself.
-  claim if result is none and not has_loop(relations) { not has_loop(relations + [new]) }
   claim if result is none { is_safe_to_relate(relations, new) }
 
   chain = chain_down(relations, [new.below], [new.above]) else {
@@ -185,16 +178,12 @@ pub fn loop_from_merging(relations: [Relation], kept: Int, absorbed: Int) -> Lis
   claim terminates
 
   // A refusal shows a real chain between the two, and one of the shortest.
-  claim if result is some(chain) { is_shortest(relations, chain) }
   claim if result is some(chain) {
-    leads_down(relations, chain, kept, absorbed) or leads_down(relations, chain, absorbed, kept)
+    is_shortest_between(relations, chain, [kept], [absorbed])
+      or is_shortest_between(relations, chain, [absorbed], [kept])
   }
 
   // What's allowed never puts a context above itself.
-  claim if result is none and not has_loop(relations) {
-    not has_loop(merged(relations, kept, absorbed))
-  }
-
   claim if result is none { is_safe_to_merge(relations, kept, absorbed) }
 
   // Nothing else is refused.
