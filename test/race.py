@@ -1,27 +1,20 @@
 #!/usr/bin/env python3
 """Sixteen people record, correct and merge the same few contexts at once, through two copies."""
-import collections
-import graphlib
 import os
 import random
 import sys
-import time
-from concurrent.futures import ThreadPoolExecutor
 
 sys.dont_write_bytecode = True
 sys.path.insert(0, os.path.join(os.path.dirname(__file__), "support"))
-from register import serving, sql
+from races import Call, expect_no_loop, expect_outcomes, race, saved, two_copies
+from register import sql
 
 CONTEXTS = 80
-PEOPLE = 16
 CALLS_EACH = 100
 
 
 def work(server, seed):
-    """Returns each call's kind, body, status and reply.
-
-    Each person only corrects their own records, so the last word on each is known.
-    """
+    """Each person only corrects their own records, so the last word on each is known."""
     rng = random.Random(seed)
     calls, bags, relations = [], {}, []
     for _ in range(CALLS_EACH):
@@ -53,42 +46,33 @@ def work(server, seed):
             relations.append(reply["id"])
         elif (kind, status) == ("withdraw", 204):
             reply = {"id": withdrawn}
-        calls.append((kind, body, status, reply))
+        calls.append(Call(kind, body, status, reply))
     return calls
 
 
-with serving(0) as first, serving(1) as second:
-    first.expect(201, "POST", "/trenches", {"name": "North"})
-    for _ in range(CONTEXTS):
-        first.expect(201, "POST", "/contexts", {"trench": 1, "description": "Silt"})
-    began = time.time()
-    with ThreadPoolExecutor(PEOPLE) as pool:
-        calls = sum(pool.map(work, [first, second] * (PEOPLE // 2), range(PEOPLE)), [])
+with two_copies(CONTEXTS) as copies:
+    calls = race(copies, work)
 
-outcomes = collections.Counter((kind, status, reply.get("code")) for kind, _, status, reply in calls)
-print(f"{time.time() - began:.1f}s", outcomes)
-assert set(outcomes) <= {
-    ("bag", 201, None),
-    ("move", 200, None),
-    ("send back", 200, None),
-    ("relabel", 200, None),
-    ("relate", 201, None),
-    ("relate", 409, "loop"),
-    ("relate", 409, "already_recorded"),
-    ("withdraw", 204, None),
-    ("merge", 201, None),
-    ("merge", 409, "loop"),
-    ("merge", 409, "same_context"),
-}
-assert outcomes["relate", 409, "loop"] and outcomes["merge", 201, None]
-assert outcomes["move", 200, None] and outcomes["withdraw", 204, None]
+expect_outcomes(
+    calls,
+    required={
+        ("move", 200, None),
+        ("relate", 409, "loop"),
+        ("withdraw", 204, None),
+        ("merge", 201, None),
+    },
+    allowed={
+        ("bag", 201, None),
+        ("send back", 200, None),
+        ("relabel", 200, None),
+        ("relate", 201, None),
+        ("relate", 409, "already_recorded"),
+        ("merge", 409, "loop"),
+        ("merge", 409, "same_context"),
+    },
+)
 
-
-def saved(*kinds):
-    return [(body, reply) for kind, body, status, reply in calls if kind in kinds and status < 300]
-
-
-merged_into = {reply["absorbed"]: reply["kept"] for _, reply in saved("merge")}
+merged_into = {reply["absorbed"]: reply["kept"] for _, reply in saved(calls, "merge")}
 
 
 def known_as(number):
@@ -116,7 +100,7 @@ def labels_allowed(before, body, reply):
 
 def last_labels():
     last = {}
-    for body, reply in saved("bag", "move", "send back", "relabel"):
+    for body, reply in saved(calls, "bag", "move", "send back", "relabel"):
         before = last.get(reply["id"])
         assert reply["recorded_in"] in labels_allowed(before, body, reply), (before, body, reply)
         last[reply["id"]] = reply
@@ -128,22 +112,17 @@ assert sql("select number, current_number from context order by 1") == [
     (number, current(number)) for number in range(1, CONTEXTS + 1)
 ]
 assert sql("select id, kept, absorbed from context_merge order by 1") == sorted(
-    (reply["id"], reply["kept"], reply["absorbed"]) for _, reply in saved("merge")
+    (reply["id"], reply["kept"], reply["absorbed"]) for _, reply in saved(calls, "merge")
 )
 labels = last_labels()
-assert len(labels) == len(saved("bag"))
+assert len(labels) == len(saved(calls, "bag"))
 assert sql("select id, context, recorded_in from bag order by 1") == sorted(
     (bag, current(number), number) for bag, number in labels.items()
 )
-withdrawn = {reply["id"] for _, reply in saved("withdraw")}
-relations = sql("select id, above, below from relation order by 1")
-assert relations == sorted(
+withdrawn = {reply["id"] for _, reply in saved(calls, "withdraw")}
+assert sql("select id, above, below from relation order by 1") == sorted(
     (reply["id"], current(body["above"]), current(body["below"]))
-    for body, reply in saved("relate")
+    for body, reply in saved(calls, "relate")
     if reply["id"] not in withdrawn
 )
-
-order = graphlib.TopologicalSorter()
-for _, above, below in relations:
-    order.add(above, below)
-order.prepare()  # This fails if there's a loop.
+expect_no_loop()

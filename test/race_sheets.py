@@ -1,19 +1,15 @@
 #!/usr/bin/env python3
 """Sixteen people enter sheets, merge and undo in the same contexts at once, through two copies."""
-import collections
-import graphlib
 import os
 import random
 import sys
-import time
-from concurrent.futures import ThreadPoolExecutor
 
 sys.dont_write_bytecode = True
 sys.path.insert(0, os.path.join(os.path.dirname(__file__), "support"))
-from register import serving, sql
+from races import Call, expect_no_loop, expect_outcomes, race, saved, two_copies
+from register import sql
 
 CONTEXTS = 120
-PEOPLE = 16
 CALLS_EACH = 25
 
 
@@ -30,7 +26,6 @@ def draw_sheet(rng):
 
 
 def work(server, seed):
-    """Returns each call's kind, body, status and reply."""
     rng = random.Random(seed)
     calls, merges = [], []
     for _ in range(CALLS_EACH):
@@ -46,48 +41,40 @@ def work(server, seed):
         status, reply = server.call("POST", path, body)
         if (kind, status) == ("merge", 201):
             merges.append(reply["id"])
-        calls.append((kind, body, status, reply))
+        calls.append(Call(kind, body, status, reply))
     return calls
 
 
-def half_entered():
-    return sql(f"""
+def expect_none_half_entered():
+    assert [] == sql(f"""
         select number from context
         where number > {CONTEXTS} and description::int
           <> (select count(*) from relation where above = number or below = number)
         """)
 
 
-with serving(0) as first, serving(1) as second:
-    first.expect(201, "POST", "/trenches", {"name": "North"})
-    for _ in range(CONTEXTS):
-        first.expect(201, "POST", "/contexts", {"trench": 1, "description": "0"})
-    with ThreadPoolExecutor(PEOPLE) as pool:
-        people = [pool.submit(work, [first, second][seed % 2], seed) for seed in range(PEOPLE)]
-        while not all(person.done() for person in people):
-            assert half_entered() == []
-            time.sleep(0.1)
-    calls = sum((person.result() for person in people), [])
+with two_copies(CONTEXTS, description="0") as copies:
+    calls = race(copies, work, watch=expect_none_half_entered)
 
-outcomes = collections.Counter((kind, status, reply.get("code")) for kind, _, status, reply in calls)
-print(outcomes)
-assert set(outcomes) <= {
-    ("sheet", 201, None),
-    ("sheet", 409, "loop"),
-    ("merge", 201, None),
-    ("merge", 409, "loop"),
-    ("merge", 409, "same_context"),
-    ("undo", 200, None),
-}
-assert outcomes["sheet", 201, None] and outcomes["sheet", 409, "loop"] and outcomes["undo", 200, None]
+expect_outcomes(
+    calls,
+    required={
+        ("sheet", 201, None),
+        ("sheet", 409, "loop"),
+        ("undo", 200, None),
+    },
+    allowed={
+        ("merge", 201, None),
+        ("merge", 409, "loop"),
+        ("merge", 409, "same_context"),
+    },
+)
 
 # A save that deadlocks is run again, so the replies may not show that it held up all the others.
 assert sql("select deadlocks from pg_stat_database where datname = current_database()") == [(0,)]
 
 # The register holds just the sheets that were acknowledged, each with its relations in order.
-sheets = sorted(
-    (reply["number"], body) for kind, body, status, reply in calls if (kind, status) == ("sheet", 201)
-)
+sheets = sorted((reply["number"], body) for body, reply in saved(calls, "sheet"))
 assert sql(f"select number from context where number > {CONTEXTS} order by 1") == [
     (number,) for number, _ in sheets
 ]
@@ -100,8 +87,4 @@ assert sql("""
     for relation in [(upper, number) for upper in body["lies_below"]]
     + [(number, lower) for lower in body["lies_above"]]
 ]
-
-order = graphlib.TopologicalSorter()
-for above, below in sql("select above, below from relation"):
-    order.add(above, below)
-order.prepare()  # This fails if there's a loop.
+expect_no_loop()

@@ -43,6 +43,11 @@ class Server:
         print(f"{time.time() - began:5.2f}s {status} {method} {path[:60]} {str(body)[:40]}")
         return reply
 
+    def new_context(self, **fields):
+        """Returns its number."""
+        sheet = {"trench": 1, "description": "Silt", **fields}
+        return self.expect(201, "POST", "/contexts", sheet)["number"]
+
     def all_items(self, path):
         """Reads a list to its end. The path has to have a query already."""
         page = self.expect(200, "GET", path)
