@@ -13,19 +13,15 @@ from concurrent.futures import ThreadPoolExecutor
 sys.dont_write_bytecode = True
 sys.path.insert(0, os.path.join(os.path.dirname(__file__), "..", "test", "support"))
 from register import meanwhile, serving, sql
+from sites import dig_deep
 
 DEPTH = 120_000
-
-
-def enter_sheet(**lists):
-    sheet = {"trench": 1, "description": "Silt", **lists}
-    return server.expect(201, "POST", "/contexts", sheet)["number"]
 
 
 def dig_down():
     last = DEPTH
     while True:
-        last = enter_sheet(lies_below=[last])
+        last = server.new_context(lies_below=[last])
         yield
 
 
@@ -41,7 +37,7 @@ def at_once(people, save, count_saved):
 
 
 def sheet(top):
-    return top, enter_sheet(lies_below=[top], lies_above=[top + 2])
+    return top, server.new_context(lies_below=[top], lies_above=[top + 2])
 
 
 def relation(top):
@@ -54,22 +50,7 @@ def merge(top):
 
 with serving() as server:
     server.expect(201, "POST", "/trenches", {"name": "North"})
-
-    # Each context lies on the next two. They go in from the top down, as in test/large_site.py.
-    sql(f"""
-        insert into context (trench, description, recorded_by)
-        select 1, 'Silt', 1 from generate_series(1, {DEPTH})
-        """)
-    sql(f"""
-        do $$ begin
-          set synchronous_commit = off;
-          for n in 2..{DEPTH} loop
-            insert into relation (above, below, recorded_above, recorded_below, recorded_by)
-            select top, n, top, n, 1 from generate_series(greatest(n - 2, 1), n - 1) top;
-            commit;
-          end loop;
-        end $$
-        """)
+    dig_deep(DEPTH)
 
     from_sheets = f"select count(*) from relation where recorded_above > {DEPTH} and below < 1000"
     for diggers in [[], [dig_down()]]:

@@ -9,14 +9,15 @@ import time
 sys.dont_write_bytecode = True
 sys.path.insert(0, os.path.join(os.path.dirname(__file__), "support"))
 from register import meanwhile, serving, sql
+from sites import dig_pits
 
 PITS = 2000
 BAGS_EACH = 40
 
 
 def new_context(server, **lists):
-    sheet = {"trench": 2, "description": "Silt", **lists}
-    return server.expect(201, "POST", "/contexts", sheet)["number"]
+    """Records it in another trench than the pits."""
+    return server.new_context(trench=2, **lists)
 
 
 def dig_elsewhere(server):
@@ -94,23 +95,7 @@ def expect_no_hindrance(diggers, pause):
 with serving(0) as server, serving(1) as second:
     for name in ["Survey", "North"]:
         server.expect(201, "POST", "/trenches", {"name": name})
-
-    # Each pit has topsoil, with bags, and one context below it. The topsoils are all one layer.
-    sql(f"""
-        insert into context (trench, description, recorded_by)
-        select 1, 'Silt', 1 from generate_series(1, {2 * PITS})
-        """)
-    sql(f"""
-        update context set merged_into = 1 where number between 2 and {PITS};
-        insert into context_merge (kept, absorbed, reason, merged_by)
-        select 1, n, '', 1 from generate_series(2, {PITS}) n
-        """)
-    sql(f"""
-        insert into bag (context, recorded_in, material, description, recorded_by)
-        select 1, n, 'pottery', '', 1 from generate_series(1, {PITS}) n, generate_series(1, {BAGS_EACH});
-        insert into relation (above, below, recorded_above, recorded_below, recorded_by)
-        select 1, {PITS} + n, n, {PITS} + n, 1 from generate_series(1, {PITS}) n
-        """)
+    dig_pits(PITS, BAGS_EACH)
 
     expect_no_hindrance([dig_elsewhere(server)], pause=1)
     expect_no_hindrance([relate_beneath_the_layer(server)], pause=1)

@@ -9,13 +9,10 @@ from concurrent.futures import ThreadPoolExecutor
 sys.dont_write_bytecode = True
 sys.path.insert(0, os.path.join(os.path.dirname(__file__), "support"))
 from register import serving, sql
+from sites import add_contexts, dig_deep
 
 DEPTH = 20_000
 SPARE = DEPTH + 1
-
-
-def new_context():
-    return server.expect(201, "POST", "/contexts", {"trench": 1, "description": "Silt"})["number"]
 
 
 def enter_sheet(status, lies_below, lies_above):
@@ -30,7 +27,7 @@ def dig_down(stop):
     """Records new layers under the deepest, with no pause, until it's told to stop."""
     above = DEPTH
     while not stop.is_set():
-        below = new_context()
+        below = server.new_context()
         server.expect(201, "POST", "/relations", {"above": above, "below": below})
         server.expect(201, "POST", "/bags", {"context": 1, "material": "other"})
         above = below
@@ -38,26 +35,12 @@ def dig_down(stop):
 
 with serving() as server:
     server.expect(201, "POST", "/trenches", {"name": "North"})
-
-    # Each context has two bags, and lies on the next two contexts.
+    dig_deep(DEPTH)
+    add_contexts(2)  # SPARE, and the one after it
     sql(f"""
-        insert into context (trench, description, recorded_by)
-        select 1, 'Silt', 1 from generate_series(1, {DEPTH + 2});
         insert into bag (context, recorded_in, material, description, recorded_by)
         select n, n, material, '', 1
         from generate_series(1, {DEPTH}) n, unnest(array['pottery', 'bone']) material order by n
-        """)
-
-    # These go in from the top down, as they'd be dug, so the rule against loops has little to walk.
-    sql(f"""
-        do $$ begin
-          set synchronous_commit = off;
-          for n in 2..{DEPTH} loop
-            insert into relation (above, below, recorded_above, recorded_below, recorded_by)
-            select top, n, top, n, 1 from generate_series(greatest(n - 2, 1), n - 1) top;
-            commit;
-          end loop;
-        end $$
         """)
 
     # First as Postgres plans for tables that it hasn't measured yet, and then for those it has.
@@ -103,14 +86,14 @@ with serving() as server:
         diggers = [pool.submit(dig_down, stop) for _ in range(4)]
         try:
             for _ in range(3):
-                server.timed(201, "POST", "/relations", {"above": new_context(), "below": 1})
-                server.timed(201, "POST", "/merges", {"keep": new_context(), "absorb": 1})
+                server.timed(201, "POST", "/relations", {"above": server.new_context(), "below": 1})
+                server.timed(201, "POST", "/merges", {"keep": server.new_context(), "absorb": 1})
 
             # So does the largest sheet.
             enter_sheet(201, range(1000, 1100), range(1100, 1200))
 
             # And an undo, which takes back the bags that they're adding.
-            merge = server.timed(201, "POST", "/merges", {"keep": new_context(), "absorb": 1})
+            merge = server.timed(201, "POST", "/merges", {"keep": server.new_context(), "absorb": 1})
             server.timed(200, "POST", f"/merges/{merge['id']}/undo", {"reason": "\U0001f3fa" * 4000})
         finally:
             stop.set()

@@ -1,5 +1,5 @@
 #!/usr/bin/env python3
-"""Merges a layer of a great many contexts, as a test-pit survey's ploughsoil is, and undoes that."""
+"""Merges a layer of a great many contexts, as a test-pit survey's topsoil is, and undoes that."""
 import os
 import sys
 import time
@@ -7,13 +7,14 @@ import time
 sys.dont_write_bytecode = True
 sys.path.insert(0, os.path.join(os.path.dirname(__file__), "support"))
 from register import serving, sql
+from sites import add_contexts, dig_pits
 
 PITS = 4000
 BAGS_EACH = 20
 SPARE = 3 * PITS + 1
 
 
-def expect_ploughsoil_in(layer):
+def expect_topsoil_in(layer):
     assert sql("select context, count(*) from bag group by 1") == [(layer, PITS * BAGS_EACH)]
     assert sql(f"select count(*) from relation where {layer} in (above, below)") == [(2 * PITS,)]
 
@@ -25,9 +26,9 @@ def time_alone(status, path, body):
         return server.timed(status, "POST", path, body), time.time() - began
 
 
-def merge_ploughsoil(kept):
+def merge_topsoil(kept):
     merge, took = time_alone(201, "/merges", {"keep": kept, "absorb": 1})
-    expect_ploughsoil_in(kept)
+    expect_topsoil_in(kept)
     return merge, took
 
 
@@ -38,33 +39,14 @@ def expect_about_as_long(took, merge_took):
 
 with serving() as server:
     server.expect(201, "POST", "/trenches", {"name": "Survey"})
-
-    # Each pit has turf, ploughsoil and subsoil. The ploughsoils have all been merged into the first.
-    sql(f"""
-        insert into context (trench, description, recorded_by)
-        select 1, 'Silt', 1 from generate_series(1, {SPARE + 1})
-        """)
-    sql(f"""
-        update context set merged_into = 1 where number between 2 and {PITS};
-        insert into context_merge (kept, absorbed, reason, merged_by)
-        select 1, n, '', 1 from generate_series(2, {PITS}) n
-        """)
-    sql(f"""
-        insert into bag (context, recorded_in, material, description, recorded_by)
-        select 1, n, 'pottery', '', 1 from generate_series(1, {PITS}) n, generate_series(1, {BAGS_EACH});
-        insert into relation (above, below, recorded_above, recorded_below, recorded_by)
-        select {PITS} + n, 1, {PITS} + n, n, 1 from generate_series(1, {PITS}) n
-        """)
-    sql(f"""
-        insert into relation (above, below, recorded_above, recorded_below, recorded_by)
-        select 1, {2 * PITS} + n, n, {2 * PITS} + n, 1 from generate_series(1, {PITS}) n
-        """)
+    dig_pits(PITS, BAGS_EACH, with_turf=True)
+    add_contexts(2)  # SPARE, and the one after it
 
 # First as Postgres plans for tables that it hasn't measured yet, and then for those it has.
 for _ in range(2):
-    merge, merge_took = merge_ploughsoil(SPARE)
+    merge, merge_took = merge_topsoil(SPARE)
     _, took = time_alone(200, f"/merges/{merge['id']}/undo", {})
-    expect_ploughsoil_in(1)
+    expect_topsoil_in(1)
     expect_about_as_long(took, merge_took)
 
     # Measure the bags in the order that they were dug. A merge leaves them sorted by label, which
@@ -72,14 +54,14 @@ for _ in range(2):
     sql("cluster bag using bag_pkey; analyze context, bag, relation, context_merge")
 
 # Like that undo, the second of these takes the bags from a number that had none when measured.
-merge_ploughsoil(SPARE)
-_, took = merge_ploughsoil(SPARE + 1)
+merge_topsoil(SPARE)
+_, took = merge_topsoil(SPARE + 1)
 expect_about_as_long(took, merge_took)
 
 # One pit comes out of the layer with its own finds and relations, and nothing else does.
 time_alone(200, "/merges/1/undo", {})
 assert sql("select recorded_in, count(*) from bag where context = 2 group by 1") == [(2, BAGS_EACH)]
 assert sql("select above, below from relation where 2 in (above, below) order by id") == [
-    (PITS + 2, 2),
-    (2, 2 * PITS + 2),
+    (2 * PITS + 2, 2),
+    (2, PITS + 2),
 ]

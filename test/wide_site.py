@@ -7,6 +7,7 @@ import time
 sys.dont_write_bytecode = True
 sys.path.insert(0, os.path.join(os.path.dirname(__file__), "support"))
 from register import serving, sql
+from sites import add_contexts
 
 WIDTH = 20_000
 TOPSOIL, TURF, SAME_TOPSOIL = 1, 2, 3
@@ -14,9 +15,8 @@ FIRST = 4
 
 with serving() as server:
     server.expect(201, "POST", "/trenches", {"name": "North"})
+    add_contexts(WIDTH)
     sql(f"""
-        insert into context (trench, description, recorded_by)
-        select 1, 'Silt', 1 from generate_series(1, {WIDTH});
         insert into bag (context, recorded_in, material, description, recorded_by)
         select n, n, 'pottery', '', 1 from generate_series({FIRST}, {WIDTH}) n;
         insert into relation (above, below, recorded_above, recorded_below, recorded_by)
