@@ -4,7 +4,6 @@ import itertools
 import os
 import random
 import sys
-import time
 
 sys.dont_write_bytecode = True
 sys.path.insert(0, os.path.join(os.path.dirname(__file__), "support"))
@@ -69,17 +68,12 @@ def expect_topsoil_in(layer):
     assert sql(f"select count(*) from relation where above = {layer} and id <= {PITS}") == [(PITS,)]
 
 
-def seconds_for(status, path, body):
-    began = time.time()
-    return server.timed(status, "POST", path, body), time.time() - began
-
-
 def merge_and_undo():
     """Returns how long the slower of the two took."""
     kept = new_context(server)
-    merge, merge_took = seconds_for(201, "/merges", {"keep": kept, "absorb": 1})
+    merge, merge_took = server.timed(201, "POST", "/merges", {"keep": kept, "absorb": 1})
     expect_topsoil_in(kept)
-    _, undo_took = seconds_for(200, f"/merges/{merge['id']}/undo", {})
+    _, undo_took = server.timed(200, "POST", f"/merges/{merge['id']}/undo", {})
     expect_topsoil_in(1)
     return max(merge_took, undo_took)
 

@@ -2,7 +2,6 @@
 """Merges a layer of a great many contexts, as a test-pit survey's topsoil is, and undoes that."""
 import os
 import sys
-import time
 
 sys.dont_write_bytecode = True
 sys.path.insert(0, os.path.join(os.path.dirname(__file__), "support"))
@@ -19,15 +18,14 @@ def expect_topsoil_in(layer):
     assert sql(f"select count(*) from relation where {layer} in (above, below)") == [(2 * PITS,)]
 
 
-def time_alone(status, path, body):
-    """Posts to a new server, since a connection's plans depend on what it has run before."""
+def post_afresh(status, path, body):
+    """Times a post to a new server, since a connection's plans depend on what it has run before."""
     with serving() as server:
-        began = time.time()
-        return server.timed(status, "POST", path, body), time.time() - began
+        return server.timed(status, "POST", path, body)
 
 
 def merge_topsoil(kept):
-    merge, took = time_alone(201, "/merges", {"keep": kept, "absorb": 1})
+    merge, took = post_afresh(201, "/merges", {"keep": kept, "absorb": 1})
     expect_topsoil_in(kept)
     return merge, took
 
@@ -45,7 +43,7 @@ with serving() as server:
 # First as Postgres plans for tables that it hasn't measured yet, and then for those it has.
 for _ in range(2):
     merge, merge_took = merge_topsoil(SPARE)
-    _, took = time_alone(200, f"/merges/{merge['id']}/undo", {})
+    _, took = post_afresh(200, f"/merges/{merge['id']}/undo", {})
     expect_topsoil_in(1)
     expect_about_as_long(took, merge_took)
 
@@ -59,7 +57,7 @@ _, took = merge_topsoil(SPARE + 1)
 expect_about_as_long(took, merge_took)
 
 # One pit comes out of the layer with its own finds and relations, and nothing else does.
-time_alone(200, "/merges/1/undo", {})
+post_afresh(200, "/merges/1/undo", {})
 assert sql("select recorded_in, count(*) from bag where context = 2 group by 1") == [(2, BAGS_EACH)]
 assert sql("select above, below from relation where 2 in (above, below) order by id") == [
     (2 * PITS + 2, 2),

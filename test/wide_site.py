@@ -25,9 +25,9 @@ with serving() as server:
     sql("analyze context, bag, relation")
 
     began = time.time()
-    page = server.timed(200, "GET", f"/contexts/{TOPSOIL}/bags-beneath?material=pottery")
+    page = server.timed(200, "GET", f"/contexts/{TOPSOIL}/bags-beneath?material=pottery").reply
     assert [bag["context"] for bag in page["items"]] == list(range(FIRST, FIRST + 1000))
-    refusal = server.timed(409, "POST", "/relations", {"above": WIDTH, "below": TOPSOIL})
+    refusal = server.timed(409, "POST", "/relations", {"above": WIDTH, "below": TOPSOIL}).reply
     assert refusal["chain"] == [WIDTH, TOPSOIL, WIDTH]
     server.timed(201, "POST", "/relations", {"above": TURF, "below": TOPSOIL})
     server.timed(201, "POST", "/merges", {"keep": SAME_TOPSOIL, "absorb": TOPSOIL})

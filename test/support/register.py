@@ -1,4 +1,5 @@
 """Starts the built program on the script's empty database, and calls it."""
+import collections
 import contextlib
 import json
 import os
@@ -11,6 +12,8 @@ import urllib.request
 from concurrent.futures import ThreadPoolExecutor
 
 DIRECTOR = secrets.token_hex(16)
+
+Timed = collections.namedtuple("Timed", "reply seconds")
 
 
 class Server:
@@ -38,10 +41,12 @@ class Server:
         return reply
 
     def timed(self, status, method, path, body=None):
+        """Like `expect`, but it also prints and returns how long the call took."""
         began = time.time()
         reply = self.expect(status, method, path, body)
-        print(f"{time.time() - began:5.2f}s {status} {method} {path[:60]} {str(body)[:40]}")
-        return reply
+        seconds = time.time() - began
+        print(f"{seconds:5.2f}s {status} {method} {path[:60]} {str(body)[:40]}")
+        return Timed(reply, seconds)
 
     def new_context(self, **fields):
         """Returns its number."""
