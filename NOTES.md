@@ -26,10 +26,11 @@
 - New relations, sheets with neighbors, merges and undos are saved one at a time, in the order that they come, so a small one may wait for a large one. A bag or a correction may wait for a merge or an undo. If so many are waiting that they hold a copy's connections (14, unless SQL_POOL is set), its other saves and its lists wait too.
 
 ### Records
+- There's one director, who signs in by ADMIN_TOKEN alone. An account's role doesn't change.
 - A trench's name is unique, by its exact spelling.
 - The register gives out context numbers, across the whole site. A number is never used again, and one may be skipped.
 - A context that's merged away keeps its own trench and description, and stays in the lists of contexts. Correcting its description changes no other context's.
-- A withdrawn relation is deleted. A correction keeps no copy of what it replaced, and doesn't change who made the record or when. One that's refused changes no field. If a bag's has several bad fields, the 400 names `context` first, and then `material`.
+- A correction doesn't change who made the record or when. One that's refused changes no field. If a bag's correction has several bad fields, the 400 names `context` first, and then `material`.
 - A relation that only follows from others is accepted. So are two numbers of one layer in one list of a sheet, which make two relations.
 - A sheet is checked for a bad list (400), then for a trench or a number that doesn't exist (404), and then for a loop (409). So a number that's in both of its lists gets 409, and not 400.
 - If an item of a sheet's list isn't a whole number, the 400's `field` names that item, as in `lies_below[1]`.

@@ -23,9 +23,9 @@
 //
 // relation: Keys keep `above` and `below` the layers of `recorded_above` and `recorded_below`.
 //   relation_keeps_its_origin           Its id, maker and time don't change.
-//   relation_keeps_its_ends             Nor do the numbers that it was recorded with.
+//   relation_keeps_its_ends             The numbers that it was recorded with don't change.
 //   relation_makes_no_loop              A new one's lower end isn't beneath itself.
-//   sheet_makes_no_loop                 Its `sheet` isn't. If that's an end, it's the only check.
+//   sheet_makes_no_loop                 Nor is its `sheet`, which stands in if it's an end.
 //   carried_upper_end_makes_no_loop     An end that's renumbered isn't beneath itself.
 //   carried_lower_end_makes_no_loop
 //

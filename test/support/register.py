@@ -71,9 +71,9 @@ class Server:
 
 
 @contextlib.contextmanager
-def serving(copy=0):
+def serving(copy=0, admin_token=DIRECTOR):
     port = int(os.environ["PORT"]) + copy
-    settings = dict(os.environ, PORT=str(port), ADMIN_TOKEN=DIRECTOR)
+    settings = dict(os.environ, PORT=str(port), ADMIN_TOKEN=admin_token)
     with open(f"server{copy}.log", "w+") as log:
         process = subprocess.Popen([os.environ["PROGRAM"]], env=settings, stdout=log, stderr=log)
         try:
